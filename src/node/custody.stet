@@ -1,0 +1,117 @@
+// Decides whose child a call is: when it's an orphan, and who may adopt it.
+import ./protocol { CallId, NodeName, Request, Restarts, Time }
+
+pub type Cause = caller_restarted | ancestor_restarted(NodeName) | lease_expired
+
+// A call's tie to its one current parent.
+pub type Custody {
+  pub readonly request: Request,  // This is the latest that was accepted.
+  pub readonly grace_end: Time?,  // Only an orphan has one.
+}
+  claim every method { @request.task == old @request.task }
+  // Descendants hear of a change late or never, so an earlier deadline would leave theirs too late.
+  claim every method { @request.deadline >= old @request.deadline }
+  // A call is never taken from a parent that may still be alive.
+  claim every method {
+    @request.link == old @request.link
+      or (@request.link.parent.node == old @request.link.parent.node
+        and @request.link.parent.restart > old @request.link.parent.restart)
+  }
+  claim every method except [adopt] {
+    @request.link == old @request.link and (old @grace_end is none or @grace_end == old @grace_end)
+  }
+
+// Says why a call that's held under this request is an orphan, if it is one.
+pub fn orphan_cause(request: Request, restarts: Restarts, now: Time) -> Cause? {
+  claim (result is none)
+    == (now < request.lease_end
+      and not restarts.has_killed(request.link.parent)
+      and every ancestor in request.ancestors { not restarts.has_killed(ancestor) })
+
+  if restarts.has_killed(request.link.parent) { return :caller_restarted }
+  if request.ancestors.first_where(ancestor => restarts.has_killed(ancestor)) is some(dead) {
+    return :ancestor_restarted(dead.node)
+  }
+
+  if now >= request.lease_end { :lease_expired } else { none }
+}
+
+// Whether somebody is still waiting behind this request, as far as the node can tell.
+pub fn is_live(request: Request, restarts: Restarts, now: Time) -> Bool {
+  now < request.deadline and orphan_cause(request, restarts, now) is none
+}
+
+pub fn Custody.new(take request: Request) -> Custody { Custody { request, grace_end: none } }
+
+pub fn Custody.is_orphan(self) -> Bool { @grace_end is not none }
+
+// Makes the call an orphan if it has just become one, and then returns the cause.
+pub fn Custody.review(edit self, restarts: Restarts, now: Time, grace: Duration) -> Cause? {
+  claim @request == old @request
+  claim result == if (old self).is_orphan() { none } else { orphan_cause(@request, restarts, now) }
+  claim if result is none { @grace_end == old @grace_end } else { @grace_end == now + grace }
+
+  if @is_orphan() { return none }
+  cause = try orphan_cause(@request, restarts, now)
+  @grace_end = now + grace
+  cause
+}
+
+fn Custody.can_serve(self, request: Request, restarts: Restarts, now: Time) -> Bool {
+  request.task == @request.task
+    and request.deadline >= @request.deadline
+    and now < @request.deadline
+    and is_live(request, restarts, now)
+}
+
+fn is_repeat(later: Request, earlier: Request) -> Bool {
+  later.link == earlier.link and later.sequence > earlier.sequence
+}
+
+fn is_successor(later: CallId, earlier: CallId) -> Bool {
+  later.node == earlier.node and later.restart > earlier.restart
+}
+
+// Accepts a newer request from the parent of a call that isn't an orphan.
+pub fn Custody.renew(edit self, request: Request, restarts: Restarts, now: Time) -> Bool {
+  claim if result { @request == request } else { self == old self }
+
+  if @is_orphan() or not is_repeat(request, @request) { return false }
+  if not @can_serve(request, restarts, now) { return false }
+  @request = request
+  true
+}
+
+// An orphan can go to its caller's node after a restart, or back to the parent that it had.
+pub fn Custody.can_adopt(self, request: Request, restarts: Restarts, now: Time) -> Bool {
+  grace_end = @grace_end else return false
+  now < grace_end
+    and @can_serve(request, restarts, now)
+    and (is_repeat(request, @request) or is_successor(request.link.parent, @request.link.parent))
+}
+
+pub fn Custody.adopt(edit self, request: Request, restarts: Restarts, now: Time) -> Bool {
+  claim result == (old self).can_adopt(request, restarts, now)
+  claim if result { @request == request and not @is_orphan() } else { self == old self }
+  claim if result {
+    request.task.work == old @request.task.work
+      and request.task.arguments == old @request.task.arguments
+      and (old @grace_end is some(grace_end) and now < grace_end)
+      and orphan_cause(request, restarts, now) is none
+  }
+
+  // A restarted caller that asks for the same thing in time is never turned away.
+  claim if (old @grace_end is some(grace_end) and now < grace_end)
+      and request.task == old @request.task
+      and now < old @request.deadline <= request.deadline
+      and request.link.parent.node == old @request.link.parent.node
+      and request.link.parent.restart > old @request.link.parent.restart
+      and orphan_cause(request, restarts, now) is none {
+    result
+  }
+
+  if not @can_adopt(request, restarts, now) { return false }
+  @request = request
+  @grace_end = none
+  true
+}
