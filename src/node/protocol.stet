@@ -34,6 +34,9 @@ pub data Request {
   sequence: Int,    // This orders a link's requests, which may overtake each other.
 }
 
+// Tells the node of an orphan's last parent that the orphan can be adopted.
+pub data Offer { orphan: CallId, link: Link, task: Task, deadline: Time, grace_end: Time }
+
 // The highest restart number that a node has heard from each node.
 pub type Restarts { latest: Map<NodeName, Int> }
 

@@ -1,0 +1,37 @@
+import ./samples { call_id, first_request, task }
+
+const hosts: Hosts = ["db1", "db2", "db3"]
+
+fn with_offer_from_db3() -> Placement {
+  var placement = Placement()
+  offer = Offer {
+    orphan: call_id("db3"),
+    link: first_request().link,
+    task: task("scan"),
+    deadline: 1s,
+    grace_end: 400ms,
+  }
+
+  placement.add_offer(offer)
+  placement.add_offer(offer)  // Offers are repeated, in case one is lost.
+  placement
+}
+
+test "hosts take turns" {
+  var placement = Placement()
+  for expected in ["db1", "db2", "db3", "db1"] {
+    expect placement.choose(task("scan"), 1s, hosts, 0ms) == expected
+  }
+}
+
+test "an offer draws one call to the orphan's node" {
+  var placement = with_offer_from_db3()
+  expect placement.choose(task("scan"), 1s, hosts, 399ms) == "db3"
+  expect placement.choose(task("scan"), 1s, hosts, 399ms) == "db1"
+}
+
+test "an offer is passed over for other arguments, an earlier deadline or a late call" {
+  var placement = with_offer_from_db3()
+  (argument, deadline, now) = each(("b", 1s, 200ms), ("a", 999ms, 200ms), ("a", 1s, 400ms))
+  expect placement.choose(task("scan", argument), deadline, hosts, now) == "db1"
+}

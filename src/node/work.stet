@@ -1,0 +1,39 @@
+// The kinds of work that calls do. Every node has the same catalog.
+import fnv
+import ./protocol { NodeName, Task, Time }
+
+pub type Catalog = Map<Text, Work>
+pub type Hosts = List<NodeName> where it.size > 0
+
+// After its last step, a call waits for any children that are left and then finishes.
+pub data Work { hosts: Hosts, steps: List<Step> = [] }
+
+pub type Step =
+  | compute(Duration)
+  | call(Invocation)  // Starts a child, and goes on without waiting for it.
+  | wait              // Waits for every child that has been started.
+
+pub data Invocation { work: Text, arguments: List<Argument> = [], timeout: Duration? = none }
+
+pub type Argument =
+  | literal(Text)
+  | parameter(Size)  // The caller's own argument at this position.
+  | now              // A timestamp, which differs when the call is made again.
+
+pub fn Invocation.task(self, caller: Task, now: Time) -> Task {
+  arguments = @arguments.map(argument => match argument {
+    :literal(text) => text
+    :parameter(position) => caller.arguments[position]
+    :now => "{now.ms()}ms"
+  })
+
+  Task { work: @work, arguments }
+}
+
+// A call's result is a digest of its task and its children's results, so a job's result would
+// change if a call anywhere in its tree were swapped for different work.
+pub fn result_of(task: Task, child_results: [u32]) -> u32 {
+  var digest = fnv.hash_32("{task}")
+  for child_result in child_results { digest = fnv.hash_32(child_result.be_bytes(), digest) }
+  digest
+}
