@@ -1,5 +1,6 @@
-// Decides whose child a call is: when it's an orphan, and who may adopt it.
-import ./protocol { CallId, NodeName, Request, Restarts, Time }
+// Decides whose child a call is: when it's an orphan, who may adopt it, and when it may publish.
+import ./child { Parent }
+import ./protocol { CallId, Link, NodeName, Outcome, Request, Restarts, Time }
 
 pub type Cause = caller_restarted | ancestor_restarted(NodeName) | lease_expired
 
@@ -114,4 +115,33 @@ pub fn Custody.adopt(edit self, request: Request, restarts: Restarts, now: Time)
   @request = request
   @grace_end = none
   true
+}
+
+// What the call `id`, which is held in this custody, hands down to its own children.
+pub fn Custody.as_parent(self, id: CallId) -> Parent {
+  claim result.deadline <= @request.deadline and result.lease_end <= @request.lease_end
+
+  var ancestors = copy @request.ancestors
+  ancestors.push(@request.link.parent)
+  Parent { id, ancestors, deadline: @request.deadline, lease_end: @request.lease_end }
+}
+
+// A published result. Only this module can make one, so every result passes through `publish`.
+pub type Reply { pub readonly call: CallId, pub readonly link: Link, pub readonly outcome: Outcome }
+
+pub fn Custody.publish(
+  self,
+  call: CallId,
+  outcome: Outcome,
+  restarts: Restarts,
+  now: Time,
+) -> Reply? {
+  claim (result is none)
+    == (@is_orphan()
+      or orphan_cause(@request, restarts, now) is not none
+      or now >= @request.deadline)
+  claim if result is some(reply) { reply.link == @request.link and reply.outcome == outcome }
+
+  if @is_orphan() or not is_live(@request, restarts, now) { return none }
+  Reply { call, link: @request.link, outcome }
 }

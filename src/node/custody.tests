@@ -58,3 +58,11 @@ test "a request that was overtaken doesn't shorten the lease" {
   expect not custody.renew(overtaken, Restarts(), 71ms)
   expect custody.request.lease_end == 160ms
 }
+
+test "an orphan publishes only after adoption, and then to its new parent" {
+  var custody = orphan()
+  expect custody.publish(call_id("db"), :value(7), Restarts(), 200ms) is none
+  expect custody.adopt(successor_request(), Restarts(), 200ms)
+  expect custody.publish(call_id("db"), :value(7), Restarts(), 200ms)?.link
+    == successor_request().link
+}

@@ -34,6 +34,9 @@ pub data Request {
   sequence: Int,    // This orders a link's requests, which may overtake each other.
 }
 
+// A call times out when one of its children misses its deadline.
+pub type Outcome = value(u32) | timed_out
+
 // Tells the node of an orphan's last parent that the orphan can be adopted.
 pub data Offer { orphan: CallId, link: Link, task: Task, deadline: Time, grace_end: Time }
 
