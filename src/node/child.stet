@@ -5,7 +5,7 @@ import ./protocol { CallId, Link, NodeName, Request, Task, Time }
 pub data Parent { id: CallId, ancestors: List<CallId>, deadline: Time, lease_end: Time }
 
 pub type Child {
-  pub readonly slot: Int,
+  slot: Int,
   pub readonly host: NodeName,
   task: Task,
   cutoff: Time?,  // When the child's own timeout ends, if it has one.

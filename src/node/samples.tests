@@ -1,5 +1,7 @@
 // Values that the tests of a node's rules share.
+import ./effects { Outbox }
 import ./protocol { CallId, Link, Request, Restarts, Task }
+import ./work { Catalog, Invocation, Work }
 
 pub fn call_id(node: Str, restart: Int = 0, serial: Int = 1) -> CallId {
   CallId { node, restart, serial }
@@ -32,4 +34,23 @@ pub fn restarted(node: Str) -> Restarts {
   var restarts = Restarts()
   _ = restarts.learn(node, 1)
   restarts
+}
+
+pub fn catalog() -> Catalog {
+  read_call = Invocation { work: "read", arguments: [:parameter(0)], timeout: 500ms }
+  Map.of_pairs([
+    ("scan", Work { hosts: ["db"], steps: [:compute(150ms), :call(read_call)] }),
+    ("read", Work { hosts: ["disk"], steps: [:compute(50ms)] }),
+  ])
+}
+
+pub fn summary(out: Outbox) -> Text {
+  lines = out.messages.map(((to, message)) => match message {
+    :request(_) => "request to {to}"
+    :reply(_) => "reply to {to}"
+    :offer(_) => "offer to {to}"
+    :release(_) => "release to {to}"
+  })
+
+  lines.join(", ")
 }

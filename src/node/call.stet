@@ -1,0 +1,189 @@
+// One running call: it works through its steps, and keeps in touch with its parent and children.
+import ./child { Child, child_deadline }
+import ./context { Context }
+import ./custody { Custody, Reply }
+import ./effects { Ending, Outbox }
+import ./placement { Placement }
+import ./protocol { CallId, Link, Offer, Outcome, Request, Time }
+import ./work { Invocation, result_of }
+
+pub type Call {
+  pub readonly id: CallId,
+  pub readonly custody: Custody,
+  next_step: Size = 0,
+  busy_until: Time,
+  children: List<Child> = [],
+  outcome: Outcome? = none,
+  next_heartbeat: Time,
+}
+
+pub fn Call.start(take id: CallId, request: Request, now: Time, edit out: Outbox) -> Call {
+  out.record(id, :started(request))
+  Call { id, custody: Custody(request), busy_until: now, next_heartbeat: now }
+}
+
+fn Call.deadline(self) -> Time { @custody.request.deadline }
+
+pub fn Call.is_waiting_for(self, slot: Int) -> Bool {
+  @outcome is none and @children[slot].is_pending()
+}
+
+// Renews the lease, or has the request's sender adopt the call, if custody allows.
+pub fn Call.on_request(edit self, request: Request, context: Context, edit out: Outbox) {
+  deadline = @deadline()
+  lease_end = @custody.request.lease_end
+  if @custody.adopt(request, context.restarts, context.now) {
+    out.record(@id, :adopted(request))
+    @next_heartbeat = context.now
+  } else if @custody.renew(request, context.restarts, context.now) {
+    if request.deadline > deadline { out.record(@id, :extended(request.deadline)) }
+
+    // A new lease is passed on at once, or it would age by a heartbeat at each level of the tree.
+    if request.lease_end > lease_end { @next_heartbeat = context.now }
+  }
+}
+
+// An orphan collects nothing. Its children are orphans too, even if they haven't heard yet.
+pub fn Call.on_reply(edit self, reply: Reply, now: Time, edit out: Outbox) {
+  slot = reply.link.slot
+  if @custody.is_orphan() or not @is_waiting_for(slot) { return }
+  if now >= @children[slot].deadline(@deadline()) { return }
+
+  out.record(reply.call, :collected(@id))
+  match reply.outcome {
+    :value(value) => @children[slot].result = value
+    :timed_out => @finish(:timed_out, now, edit out)
+  }
+}
+
+// Does all that's due. Returns when to call it again, or none if the call has ended.
+pub fn Call.advance(
+  edit self,
+  context: Context,
+  edit placement: Placement,
+  edit out: Outbox,
+) -> Time? {
+  now = context.now
+  if @custody.review(context.restarts, now, context.timing.grace) is some(cause) {
+    out.record(@id, :orphaned(cause, now + context.timing.grace))
+    @next_heartbeat = now
+  }
+
+  if now < @deadline() and @outcome is none { @run_steps(context, edit placement, edit out) }
+  if @ending(now) is some(ending) {
+    @end(ending, edit out)
+    return none
+  }
+
+  if now >= @next_heartbeat {
+    @send_heartbeat(context, edit out)
+    @next_heartbeat = now + context.timing.heartbeat
+  }
+
+  @next_alarm(now)
+}
+
+pub fn Call.on_release(self, edit out: Outbox) { @end(:released, edit out) }
+
+// A cancellation spreads down the tree by these releases. If one is lost, the lease does the job.
+fn Call.end(self, ending: Ending, edit out: Outbox) {
+  @release_children(edit out)
+  out.record(@id, :ended(ending))
+}
+
+fn Call.ending(self, now: Time) -> Ending? {
+  if now >= @deadline() { return :expired }
+  grace_end = try @custody.grace_end
+  if now >= grace_end { :unadopted } else if @outcome == :timed_out { :hopeless } else { none }
+}
+
+// An orphan goes on computing, in the hope of adoption, but starts no new calls.
+fn Call.run_steps(edit self, context: Context, edit placement: Placement, edit out: Outbox) {
+  now = context.now
+  if now >= @first_deadline() { return @finish(:timed_out, now, edit out) }
+
+  steps = context.catalog[@custody.request.task.work].steps
+  while now >= @busy_until {
+    step = steps.get(@next_step) else return @finish_if_complete(now, edit out)
+    match step {
+      :compute(duration) => {
+        @busy_until = now + duration
+        out.record(@id, :computing(duration))
+      }
+      :call(_) if @custody.is_orphan() => return
+      :call(invocation) => @start_child(invocation, context, edit placement)
+      :wait => if @children.any(child => child.is_pending()) { return }
+    }
+
+    @next_step += 1
+  }
+}
+
+fn Call.start_child(
+  edit self,
+  invocation: Invocation,
+  context: Context,
+  edit placement: Placement,
+) {
+  now = context.now
+  task = invocation.task(@custody.request.task, now)
+  cutoff = invocation.timeout.map(timeout => now + timeout)
+  hosts = context.catalog[task.work].hosts
+  host = placement.choose(task, child_deadline(@deadline(), cutoff), hosts, now)
+  @children.push(Child(@children.size, host, task, cutoff))
+  @next_heartbeat = now
+}
+
+fn Call.finish_if_complete(edit self, now: Time, edit out: Outbox) {
+  if @children.any(child => child.is_pending()) { return }
+  value = result_of(@custody.request.task, @children.filter_map(child => child.result))
+  @finish(:value(value), now, edit out)
+}
+
+fn Call.finish(edit self, outcome: Outcome, now: Time, edit out: Outbox) {
+  @release_children(edit out)
+  @outcome = outcome
+  @next_heartbeat = now
+  out.record(@id, :finished(outcome))
+}
+
+fn Call.release_children(self, edit out: Outbox) {
+  for slot, child in @children {
+    if @is_waiting_for(slot) { out.send(child.host, :release(Link { parent: @id, slot })) }
+  }
+}
+
+// Any message may be lost, so the call repeats whichever suits its state until that changes.
+fn Call.send_heartbeat(edit self, context: Context, edit out: Outbox) {
+  Request { link, task, deadline, .. } = @custody.request
+  if @custody.grace_end is some(grace_end) {
+    out.send(link.parent.node, :offer(Offer { orphan: @id, link, task, deadline, grace_end }))
+  } else if @outcome is some(outcome) {
+    reply = @custody.publish(@id, outcome, context.restarts, context.now)
+      else panic("a call that has just passed its review may publish")
+    out.send(link.parent.node, :reply(reply))
+  } else {
+    parent = @custody.as_parent(@id)
+    for edit child in @children {
+      if not child.is_pending() { continue }
+      request = child.next_request(parent)
+      out.send(child.host, :request(request))
+    }
+  }
+}
+
+// The earliest deadline of the call and the children that it's waiting for.
+fn Call.first_deadline(self) -> Time {
+  var first = @deadline()
+  for slot, child in @children {
+    if @is_waiting_for(slot) { first = min(first, child.deadline(@deadline())) }
+  }
+
+  first
+}
+
+fn Call.next_alarm(self, now: Time) -> Time {
+  custody_end = @custody.grace_end else @custody.request.lease_end
+  alarm = min(@next_heartbeat, min(custody_end, @first_deadline()))
+  if @busy_until > now { min(alarm, @busy_until) } else { alarm }
+}

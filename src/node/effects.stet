@@ -1,0 +1,42 @@
+// What a node's rules ask of the world around them. The rules use no clock and no network: they are
+// given the time, and fill an outbox.
+import ./custody { Cause, Reply }
+import ./protocol { CallId, Link, NodeName, Offer, Outcome, Request, Time }
+
+pub type Message =
+  | request(Request)
+  | reply(Reply)
+  | offer(Offer)
+  | release(Link)  // The parent has the child's result, or no longer wants it.
+
+pub type Ending =
+  | released
+  | expired    // Its deadline came.
+  | unadopted  // Its grace period ended.
+  | hopeless   // It was an orphan that had timed out, and so of no use to anyone.
+
+pub type CallEvent =
+  | started(Request)
+  | computing(Duration)
+  | orphaned(Cause, grace_end: Time)
+  | adopted(Request)
+  | extended(deadline: Time)  // An ancestor's adoption gave it more time.
+  | finished(Outcome)
+  | published(parent: CallId)
+  | collected(parent: CallId)
+  | ended(Ending)
+
+pub type Event = | call(CallId, CallEvent)
+
+pub data Outbox {
+  messages: List<(NodeName, Message)> = [],
+  events: List<Event> = [],  // These are for the report. No rule reads them.
+}
+
+pub fn Outbox.send(edit self, take to: NodeName, take message: Message) {
+  @messages.push((to, message))
+}
+
+pub fn Outbox.record(edit self, take call: CallId, take event: CallEvent) {
+  @events.push(:call(call, event))
+}
