@@ -26,7 +26,8 @@ pub type CallEvent =
   | collected(parent: CallId)
   | ended(Ending)
 
-pub type Event = | call(CallId, CallEvent)
+pub type JobEvent = attempted(CallId) | answered(Outcome)
+pub type Event = call(CallId, CallEvent) | job(number: Int, JobEvent)
 
 pub data Outbox {
   messages: List<(NodeName, Message)> = [],

@@ -1,0 +1,69 @@
+// The root of a call tree. A job outlives crashes, and its node makes a new attempt after each.
+import ./child { Child, Parent }
+import ./context { Context }
+import ./custody { Reply }
+import ./effects { Outbox }
+import ./placement { Placement }
+import ./protocol { CallId, Outcome, Task, Time }
+
+pub data Job { number: Int, task: Task, deadline: Time }
+
+pub type Attempt {
+  id: CallId,
+  pub readonly job: Job,
+  child: Child? = none,
+  answer: Outcome? = none,
+  next_heartbeat: Time,
+}
+
+pub fn Attempt.start(
+  take id: CallId,
+  take job: Job,
+  not_before: Time,
+  edit out: Outbox,
+) -> Attempt {
+  out.events.push(:job(job.number, :attempted(id)))
+  Attempt { id, job, next_heartbeat: not_before }
+}
+
+pub fn Attempt.on_reply(edit self, reply: Reply, now: Time, edit out: Outbox) {
+  if now >= @job.deadline { return }
+  out.record(reply.call, :collected(@id))
+  @answer = reply.outcome
+}
+
+// Does all that's due. Returns when to call it again, or none if the job has been answered.
+pub fn Attempt.advance(
+  edit self,
+  context: Context,
+  edit placement: Placement,
+  edit out: Outbox,
+) -> Time? {
+  if context.now >= @job.deadline { @answer = :timed_out }
+  if @answer is some(outcome) {
+    out.events.push(:job(@job.number, :answered(outcome)))
+    return none
+  }
+
+  if context.now >= @next_heartbeat {
+    @send_request(context, edit placement, edit out)
+    @next_heartbeat = context.now + context.timing.heartbeat
+  }
+
+  min(@next_heartbeat, @job.deadline)
+}
+
+// This is the only place where a lease is extended. Calls just pass theirs on.
+fn Attempt.send_request(edit self, context: Context, edit placement: Placement, edit out: Outbox) {
+  var child = @child.take() else @new_child(context, edit placement)
+  lease_end = context.now + context.timing.lease
+  request =
+    child.next_request(Parent { id: @id, ancestors: [], deadline: @job.deadline, lease_end })
+  out.send(child.host, :request(request))
+  @child = child
+}
+
+fn Attempt.new_child(self, context: Context, edit placement: Placement) -> Child {
+  hosts = context.catalog[@job.task.work].hosts
+  Child(0, placement.choose(@job.task, @job.deadline, hosts, context.now), @job.task, none)
+}
