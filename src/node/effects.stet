@@ -9,6 +9,9 @@ pub type Message =
   | offer(Offer)
   | release(Link)  // The parent has the child's result, or no longer wants it.
 
+// Every message carries its sender's restart number.
+pub data Envelope { sender: NodeName, restart: Int, message: Message }
+
 pub type Ending =
   | released
   | expired    // Its deadline came.
@@ -31,6 +34,7 @@ pub type Event = call(CallId, CallEvent) | job(number: Int, JobEvent)
 
 pub data Outbox {
   messages: List<(NodeName, Message)> = [],
+  alarms: List<(Time, CallId)> = [],
   events: List<Event> = [],  // These are for the report. No rule reads them.
 }
 
