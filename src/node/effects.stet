@@ -8,12 +8,14 @@ pub type Message =
   | reply(Reply)
   | offer(Offer)
   | release(Link)  // The parent has the child's result, or no longer wants it.
+  | restarted      // It's sent for the restart number on its envelope.
 
 // Every message carries its sender's restart number.
 pub data Envelope { sender: NodeName, restart: Int, message: Message }
 
 pub type Ending =
   | released
+  | crashed
   | expired    // Its deadline came.
   | unadopted  // Its grace period ended.
   | hopeless   // It was an orphan that had timed out, and so of no use to anyone.

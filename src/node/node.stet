@@ -5,15 +5,19 @@ import ./custody { Reply, is_live }
 import ./effects { Envelope, Outbox }
 import ./job { Attempt, Job }
 import ./placement { Placement }
-import ./protocol { CallId, Link, NodeName, Offer, Request, Restarts, Time }
+import ./protocol { CallId, Link, NodeName, Offer, Request, Restarts, Task, Time }
 import ./tombstones { Tombstones }
 import ./work { Catalog }
+
+// All that survives a crash.
+pub type Saved { name: NodeName, restart: Int, timing: Timing, catalog: Catalog, jobs: List<Job> }
 
 pub type Node {
   name: NodeName,
   pub readonly restart: Int = 0,
   timing: Timing,
   catalog: Catalog,
+  ready_at: Time = 0s,  // It starts no work before then.
   last_serial: Int = 0,
   restarts: Restarts = Restarts(),
   placement: Placement = Placement(),
@@ -21,6 +25,8 @@ pub type Node {
   attempts: Map<CallId, Attempt> = Map(),
   calls: Map<CallId, Call> = Map(),
   by_link: Map<Link, CallId> = Map(),
+  // The orphans of each restarted caller, by task. Those that have ended are dropped on lookup.
+  adoptable: Map<(NodeName, Task), List<CallId>> = Map(),
   alarms: Map<CallId, Time> = Map(),
 }
 
@@ -28,18 +34,48 @@ pub fn Node.new(take name: NodeName, timing: Timing, take catalog: Catalog) -> N
   Node { name, timing, catalog }
 }
 
+pub fn Node.crash(self, edit out: Outbox) -> Saved {
+  for id, _ in @calls { out.record(id, :ended(:crashed)) }
+  jobs = @attempts.map((_, attempt) => attempt.job).sorted_by(job => job.number)
+  Saved { name: @name, restart: @restart, timing: @timing, catalog: @catalog, jobs }
+}
+
+// The node announces its restart, and then listens for one heartbeat, so that offers can arrive
+// before it chooses where to send its calls.
+pub fn Node.recover(saved: Saved, nodes: [NodeName], now: Time, edit out: Outbox) -> Node {
+  Saved { name, timing, catalog, .. } = saved
+  var node = Node {
+    name,
+    restart: saved.restart + 1,
+    timing,
+    catalog,
+    ready_at: now + timing.heartbeat,
+  }
+
+  _ = node.restarts.learn(name, node.restart)
+  for peer in nodes {
+    if peer != name { out.send(peer, :restarted) }
+  }
+
+  for job in saved.jobs { node.submit(job, now, edit out) }
+  node
+}
+
 pub fn Node.submit(edit self, take job: Job, now: Time, edit out: Outbox) {
   id = @new_id()
-  @attempts[id] = Attempt.start(id, job, now, edit out)
+  @attempts[id] = Attempt.start(id, job, max(now, @ready_at), edit out)
   @wake(id, now, edit out)
 }
 
 pub fn Node.receive(edit self, envelope: Envelope, now: Time, edit out: Outbox) {
+  if @restarts.learn(envelope.sender, envelope.restart) { @find_orphans(now, edit out) }
+
   match envelope.message {
     :request(request) => @on_request(request, now, edit out)
     :reply(reply) => @on_reply(reply, now, edit out)
     :offer(offer) => @on_offer(offer, edit out)
     :release(link) => @on_release(link, now, edit out)
+    :restarted => {}
   }
 }
 
@@ -69,10 +105,36 @@ fn Node.new_id(edit self) -> CallId {
   CallId { node: @name, restart: @restart, serial: @last_serial }
 }
 
+// Each call checks its own ancestry, so a deep descendant needn't wait to hear from its parent.
+fn Node.find_orphans(edit self, now: Time, edit out: Outbox) {
+  for id in @calls.keys() { @wake(id, now, edit out) }
+
+  @adoptable.clear()
+  for id, call in @calls {
+    Request { link, task, .. } = call.custody.request
+    if @restarts.has_killed(link.parent) {
+      @adoptable.get_or_insert((link.parent.node, task), []).push(id)
+    }
+  }
+}
+
+// The latest deadline that fits is taken, which leaves the others for more urgent callers.
+fn Node.orphan_for(edit self, request: Request, now: Time) -> CallId? {
+  edit orphans = @adoptable.get((request.link.parent.node, request.task)) else return none
+  orphans.retain(id => @calls.has(id))
+  matches = orphans.filter(id => @calls[id].custody.can_adopt(request, @restarts, now))
+  matches.max_by(id => @calls[id].custody.request.deadline)
+}
+
 fn Node.on_request(edit self, request: Request, now: Time, edit out: Outbox) {
+  if now < @ready_at { return }  // The caller will repeat it.
   if @released.has(request.link) or not is_live(request, @restarts, now) { return }
 
   if @by_link.get(request.link) is some(id) {
+    @pass_request(id, request, now, edit out)
+  } else if @orphan_for(request, now) is some(id) {
+    @by_link.swap_remove(@calls[id].custody.request.link)
+    @by_link[request.link] = id
     @pass_request(id, request, now, edit out)
   } else {
     @start_call(request, now, edit out)
@@ -94,13 +156,18 @@ fn Node.pass_request(edit self, id: CallId, request: Request, now: Time, edit ou
 
 fn Node.on_reply(edit self, reply: Reply, now: Time, edit out: Outbox) {
   parent = reply.link.parent
+
+  // The sender missed the announcement. Its call isn't released, since it may yet be adopted.
+  if @restarts.has_killed(parent) { return out.send(reply.call.node, :restarted) }
+
   if edit @calls.get(parent) is some(call) { call.on_reply(reply, now, edit out) }
   if edit @attempts.get(parent) is some(attempt) { attempt.on_reply(reply, now, edit out) }
   @wake(parent, now, edit out)
   @release_if_unwanted(reply.link, reply.call.node, edit out)
 }
 
-fn Node.on_offer(self, offer: Offer, edit out: Outbox) {
+fn Node.on_offer(edit self, offer: Offer, edit out: Outbox) {
+  if @restarts.has_killed(offer.link.parent) { return @placement.add_offer(offer) }
   @release_if_unwanted(offer.link, offer.orphan.node, edit out)
 }
 

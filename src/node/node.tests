@@ -49,3 +49,43 @@ test "a request that arrives after its release starts nothing" {
   _ = db.hears(now, "api", :request(first_request()))
   expect db.calls.is_empty() and db.by_link.is_empty()
 }
+
+// Returns what the node sent as it came back.
+fn Node.reboot(edit self, now: Time) -> Outbox {
+  var out = Outbox {}
+  saved = @crash(edit out)
+  self = Node.recover(saved, ["web", "disk"], now, edit out)
+  out
+}
+
+test "a result for a dead caller is refused, and is accepted after adoption" {
+  var web = new_node("web"), disk = new_node("disk")
+  stale_reply = run_job(edit web, edit disk)
+  expect summary(web.reboot(56ms)) == "restarted to disk"  // This one is lost.
+
+  refusal = web.hears(60ms, "disk", stale_reply)
+  expect refusal.events.is_empty() and summary(refusal) == "restarted to disk"
+  expect summary(disk.hears(65ms, "web", :restarted, restart: 1)) == "offer to web"
+
+  request = web.wakes(81ms).messages[0].1
+  reply = disk.hears(86ms, "web", request, restart: 1).messages[0].1
+  expect web.hears(91ms, "disk", reply).events is [_, :job(1, :answered(:value(_)))]
+}
+
+test "the old parent's late release doesn't cancel an adopted call" {
+  var db = new_node("db")
+  _ = db.hears(1ms, "api", :request(first_request()))
+  _ = db.hears(50ms, "api", :request(samples.successor_request()), restart: 1)
+  _ = db.hears(51ms, "api", :release(first_request().link))
+  expect db.calls.keys() == [call_id("db")]
+}
+
+test "of two callers that want one orphan, the second gets a new call" {
+  var db = new_node("db")
+  first = samples.successor_request()
+  second = Request { ..first, link: Link { ..first.link, slot: 1 } }
+  _ = db.hears(1ms, "api", :request(first_request()))
+  for request in [first, second] { _ = db.hears(50ms, "api", :request(request), restart: 1) }
+  expect db.by_link
+    == Map.of_pairs([(first.link, call_id("db")), (second.link, call_id("db", serial: 2))])
+}

@@ -50,6 +50,7 @@ pub fn summary(out: Outbox) -> Text {
     :reply(_) => "reply to {to}"
     :offer(_) => "offer to {to}"
     :release(_) => "release to {to}"
+    :restarted => "restarted to {to}"
   })
 
   lines.join(", ")
