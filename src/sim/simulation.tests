@@ -1,0 +1,128 @@
+import /src/node/effects { CallEvent }
+import ./parse { parse }
+
+// With no faults, the three calls start at 2ms, 4ms and 6ms, and the job is answered at 512ms.
+// Each of the job's heartbeats takes as long to reach them.
+const chain = """
+  nodes web api db disk
+  work report on api
+    call query
+  work query on db
+    call scan
+  work scan on disk
+    compute 500ms
+  at 0ms job web report within 2s
+  """
+
+fn run_chain(faults: Str) -> Trace { run(parse("{chain}\n{faults.replace("; ", "\n")}")) }
+
+// Lists the calls that had such an event, and when.
+fn Trace.when(self, matches: fn(CallEvent) -> Bool) -> Text {
+  found = @entries.filter_map(((time, entry)) => {
+    if entry is :event(:call(id, event)) and matches(event) { "{id} {time.ms()}" } else { none }
+  })
+
+  found.join(", ")
+}
+
+fn Trace.answers(self) -> Text {
+  found = @entries.filter_map(((time, entry)) => match entry {
+    :event(:job(_, :answered(:value(_)))) => "done {time.ms()}"
+    :event(:job(_, :answered(:timed_out))) => "timed out {time.ms()}"
+    else => none
+  })
+
+  found.join(", ")
+}
+
+test "with no faults, each call runs once and nothing is orphaned" {
+  log = run_chain("")
+  expect log.when(event => event is :started(_)) == "api.0#1 2, db.0#1 4, disk.0#1 6"
+  expect log.when(event => event is :orphaned(_, _)) == ""
+  expect log.answers() == "done 512"
+}
+
+test "a restarted caller adopts the whole tree, and the job loses no time" {
+  log = run_chain("at 110ms crash web; at 150ms restart web")
+  expect log.when(event => event is :orphaned(:caller_restarted, _)) == "api.0#1 152"
+  expect log.when(event => event is :orphaned(:ancestor_restarted("web"), _))
+    == "db.0#1 152, disk.0#1 152"
+  expect log.when(event => event is :adopted(_)) == "api.0#1 177, db.0#1 179, disk.0#1 181"
+  expect log.answers() == "done 512"
+}
+
+test "a tree whose caller never returns stops, even where no message can reach" {
+  log = run_chain("at 110ms crash web; at 110ms split api; at 110ms split db")
+  expect log.when(event => event is :orphaned(:lease_expired, _))
+    == "api.0#1 200, db.0#1 200, disk.0#1 200"
+  expect log.when(event => event is :ended(:unadopted)) == "api.0#1 500, db.0#1 500, disk.0#1 500"
+  expect log.answers() == ""
+}
+
+test "a caller that restarts after the grace period starts again" {
+  log = run_chain("at 110ms crash web; at 600ms restart web")
+  expect log.when(event => event is :adopted(_)) == ""
+  expect log.answers() == "done 1137"
+}
+
+test "a call in the middle is run again, and adopts its old child" {
+  log = run_chain("at 110ms crash db; at 150ms restart db")
+  expect log.when(event => event is :started(_)).ends_with("disk.0#1 6, db.1#1 179")
+  expect log.when(event => event is :adopted(_)) == "disk.0#1 181"
+  expect log.answers() == "done 512"
+}
+
+test "an orphan that finishes during a split keeps its result until its parent is back" {
+  log = run_chain("at 390ms split disk; at 600ms heal")
+  expect log.when(event => event is :orphaned(_, _)) == "disk.0#1 475"
+  expect log.when(event => event is :finished(_)).starts_with("disk.0#1 506")
+  expect log.when(event => event is :adopted(_)) == "disk.0#1 606"
+  expect log.answers() == "done 612"
+}
+
+test "a tree can be adopted twice" {
+  log = run_chain(
+    "at 110ms crash web; at 150ms restart web; at 300ms crash web; at 400ms restart web"
+  )
+  expect log.when(event => event is :adopted(request) and request.link.parent.restart == 2)
+    == "api.0#1 427"
+  expect log.answers() == "done 512"
+}
+
+test "a job times out if a host stays down" {
+  expect run_chain("at 110ms crash disk").answers() == "timed out 2000"
+}
+
+// The first job takes db1's turn, so that the second one's scan runs on db2.
+fn run_replicas(call: Str) -> Trace {
+  run(parse("""
+    nodes web db1 db2
+    work report on web
+      {call}
+    work scan $key on db1 db2
+      compute 500ms
+      call verify
+    work verify on db1
+      compute 100ms
+    at 0ms job web scan other within 1ms
+    at 0ms job web report within 2s
+    at 510ms crash web
+    at 520ms restart web
+    """))
+}
+
+test "an offer leads the restarted caller to the replica that has its orphan" {
+  log = run_replicas("call scan june")
+  expect log.when(event => event is :adopted(_)) == "db2.0#1 547, db1.0#1 549"
+  expect log.answers() == "timed out 1, done 608"
+}
+
+test "adoption extends the deadlines of the whole subtree" {
+  expect run_replicas("call scan june within 560ms").answers() == "timed out 1, done 608"
+}
+
+test "an orphan with different arguments isn't adopted" {
+  log = run_replicas("call scan $now")
+  expect log.when(event => event is :adopted(_)) == ""
+  expect log.when(event => event is :ended(:unadopted)) == "db2.0#1 822, db1.0#1 822"
+}
