@@ -1,0 +1,87 @@
+// Sorts a trace by the job or call that each entry is about.
+import /src/node/effects { CallEvent, Ending }
+import /src/node/job { Job }
+import /src/node/protocol { CallId, NodeName, Outcome, Task, Time }
+import /src/sim/simulation { Trace }
+
+pub data JobRecord {
+  job: Job,
+  node: NodeName,
+  attempts: List<(Time, CallId)> = [],  // There are none if its node was down when it came.
+  answer: (Time, Outcome)? = none,
+}
+
+pub data Span { start: Time, end: Time }
+
+pub data CallRecord {
+  task: Task,
+  parent: CallId,  // This is the last that it had.
+  events: List<(Time, CallEvent)> = [],
+  computing: List<Span> = [],
+  outcome: Outcome? = none,
+  ending: Ending? = none,
+}
+
+pub data History {
+  jobs: Map<Int, JobRecord> = Map(),
+  calls: Map<CallId, CallRecord> = Map(),
+  children: Map<CallId, List<CallId>> = Map(),  // All that a call or an attempt started or adopted.
+  inputs: Map<CallId, List<CallId>> = Map(),    // The children whose values it collected.
+}
+
+pub fn History.of(log: Trace) -> History {
+  var history = History {}
+  for (time, entry) in log.entries {
+    match entry {
+      :submitted(node, job) => history.jobs[job.number] = JobRecord { job, node }
+      :event(:job(number, :attempted(id))) => history.jobs[number].attempts.push((time, id))
+      :event(:job(number, :answered(outcome))) => history.jobs[number].answer = (time, outcome)
+      :event(:call(id, event)) => history.add(id, time, event)
+      :fault(_) => {}
+    }
+  }
+
+  history
+}
+
+fn History.add(edit self, id: CallId, time: Time, event: CallEvent) {
+  if event is :started(request) {
+    @calls[id] = CallRecord { task: request.task, parent: request.link.parent }
+    @children.get_or_insert(request.link.parent, []).push(id)
+  }
+
+  edit call = @calls[id]
+  call.events.push((time, event))
+  match event {
+    :computing(duration) => call.computing.push(Span { start: time, end: time + duration })
+    :adopted(request) => if request.link.parent != call.parent {
+      call.parent = request.link.parent
+      @children.get_or_insert(call.parent, []).push(id)
+    }
+    :finished(outcome) => {
+      call.outcome = outcome
+      call.stop_computing(time)
+    }
+    :collected(parent) => if call.outcome is some(:value(_)) {
+      @inputs.get_or_insert(parent, []).push(id)
+    }
+    :ended(ending) => {
+      call.ending = ending
+      call.stop_computing(time)
+    }
+    :started(_) | :orphaned(_, _) | :extended(_) | :published(_) => {}
+  }
+}
+
+fn CallRecord.stop_computing(edit self, time: Time) {
+  if edit @computing.last() is some(span) { span.end = min(span.end, time) }
+}
+
+pub fn CallRecord.work_ms(self) -> Int { @computing.sum(span => (span.end - span.start).ms()) }
+
+pub fn CallRecord.work_ms_before(self, time: Time) -> Int {
+  @computing.sum(span => (min(span.end, time) - min(span.start, time)).ms())
+}
+
+pub fn History.children_of(self, id: CallId) -> [CallId] { @children.get(id) else [] }
+pub fn History.inputs_of(self, id: CallId) -> [CallId] { @inputs.get(id) else [] }
