@@ -162,6 +162,7 @@ fn Call.send_heartbeat(edit self, context: Context, edit out: Outbox) {
     reply = @custody.publish(@id, outcome, context.restarts, context.now)
       else panic("a call that has just passed its review may publish")
     out.send(link.parent.node, :reply(reply))
+    out.record(@id, :published(link.parent))
   } else {
     parent = @custody.as_parent(@id)
     for edit child in @children {

@@ -70,7 +70,7 @@ fn cause_of_waste(history: History, id: CallId) -> Fate {
     :crashed => :crashed
     :unadopted | :hopeless => :canceled
     :expired => :late
-    :released => if ended_as_orphan(call) { :canceled } else { :unwanted }
+    :released => if call.standing == :orphan { :canceled } else { :unwanted }
   }
 }
 
@@ -81,11 +81,6 @@ fn collector_of(call: CallRecord) -> CallId? {
   }
 
   none
-}
-
-fn ended_as_orphan(call: CallRecord) -> Bool {
-  change = call.events.last_where(((_, event)) => event is :orphaned(_, _) | :adopted(_))
-  change is some((_, :orphaned(_, _)))
 }
 
 pub fn work_ms_with(accounts: [Account], fate: Fate) -> Int {

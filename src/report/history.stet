@@ -12,10 +12,12 @@ pub data JobRecord {
 }
 
 pub data Span { start: Time, end: Time }
+pub type Standing = never_orphaned | orphan | adopted
 
 pub data CallRecord {
   task: Task,
   parent: CallId,  // This is the last that it had.
+  standing: Standing = :never_orphaned,
   events: List<(Time, CallEvent)> = [],
   computing: List<Span> = [],
   outcome: Outcome? = none,
@@ -54,9 +56,12 @@ fn History.add(edit self, id: CallId, time: Time, event: CallEvent) {
   call.events.push((time, event))
   match event {
     :computing(duration) => call.computing.push(Span { start: time, end: time + duration })
-    :adopted(request) => if request.link.parent != call.parent {
-      call.parent = request.link.parent
-      @children.get_or_insert(call.parent, []).push(id)
+    :orphaned(_, _) => call.standing = :orphan
+    :adopted(request) => {
+      parent = request.link.parent
+      if parent != call.parent { @children.get_or_insert(parent, []).push(id) }
+      call.parent = parent
+      call.standing = :adopted
     }
     :finished(outcome) => {
       call.outcome = outcome
@@ -69,7 +74,7 @@ fn History.add(edit self, id: CallId, time: Time, event: CallEvent) {
       call.ending = ending
       call.stop_computing(time)
     }
-    :started(_) | :orphaned(_, _) | :extended(_) | :published(_) => {}
+    :started(_) | :extended(_) | :published(_) => {}
   }
 }
 
