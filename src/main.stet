@@ -2,6 +2,7 @@ import cli
 import io
 import system
 import ./report/report
+import ./sim/generate { Shape, generate }
 import ./sim/line { is_valid_duration }
 import ./sim/parse { parse }
 import ./sim/simulation
@@ -9,6 +10,7 @@ import ./sim/simulation
 // Simulates servers that find orphaned remote calls, and adopt or cancel them.
 type Command =
   | run(file: cli.FileOrDash, Run)  // run a scenario, and report on it
+  | generate(Shape)                 // print a random scenario
 
 type Grace = Duration where is_valid_duration(it), "has to be whole milliseconds, up to a year"
 
@@ -50,5 +52,6 @@ fn main() -> u8 {
   command = cli.read<Command>("orphans") catch e { return cli.report(e) }
   match command {
     :run(file, options) => run(file, options)
+    :generate(shape) => print(generate(shape))
   }
 }

@@ -41,6 +41,14 @@ test "options replace the scenario's grace period and seed" with scenarios {
   })
 }
 
+test "a generated scenario can be run" with scenarios {
+  with_tool(() => {
+    write_file("random", run_command("generate --seed 3 --jobs 5").stdout)
+    expect total("random", "Jobs") == "5"
+    expect run_command("generate --nodes 1").exit_code == 2
+  })
+}
+
 test "each kind of failure has its exit code" with scenarios {
   with_tool(() => {
     expect run_command("run -", input: "nodes a\nat 1s crash b") == CommandResult {
