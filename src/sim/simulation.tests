@@ -1,4 +1,8 @@
 import /src/node/effects { CallEvent }
+import /src/node/work { Catalog }
+import ./audit { audit }
+import ./generate { Shape, generate }
+import ./network { Conditions }
 import ./parse { parse }
 
 // With no faults, the three calls start at 2ms, 4ms and 6ms, and the job is answered at 512ms.
@@ -125,4 +129,75 @@ test "an orphan with different arguments isn't adopted" {
   log = run_replicas("call scan $now")
   expect log.when(event => event is :adopted(_)) == ""
   expect log.when(event => event is :ended(:unadopted)) == "db2.0#1 822, db1.0#1 822"
+}
+
+// The rough network's messages often overtake each other, and sometimes outlast a lease.
+table Weather | conditions: Conditions {
+  instant     | Conditions { min_latency: 0ms, max_latency: 0ms }
+  fair        | Conditions { min_latency: 1ms, max_latency: 8ms, loss: 2, duplicates: 2 }
+  lossy       | Conditions { min_latency: 0ms, max_latency: 5ms, loss: 30 }
+  rough       | Conditions { min_latency: 0ms, max_latency: 45ms, loss: 10, duplicates: 40 }
+}
+
+test "the rules hold through random crashes and splits" (
+  seed: Int,
+  extra_nodes: ExtraNodes,
+  weather: Weather,
+  grace: Grace,
+) {
+  var scenario = parse(generate(Shape { seed, nodes: 2 + extra_nodes, jobs: 6, faults: 6 }))
+  scenario.conditions = weather.conditions
+  scenario.timing.grace = grace.length
+  audit(scenario, run(scenario))
+}
+
+type ExtraNodes = Int where 0 <= it <= 4
+
+table Grace | length: Duration {
+  zero      | 0ms
+  short     | 60ms
+  normal    | 300ms
+  long      | 10s
+}
+
+test "with no faults or loss, no call is taken for an orphan" (seed: Int) {
+  var scenario = parse(generate(Shape { seed, jobs: 3, faults: 0 }))
+  scenario.conditions.loss = 0
+  log = run(scenario)
+  audit(scenario, log)
+  expect log.when(event => event is :orphaned(_, _)) == ""
+}
+
+// How long the work takes if messages take no time, or none if one of its timeouts is too short.
+fn ideal_duration(catalog: Catalog, work: Str) -> Duration? {
+  var now = 0s, last_child_end = 0s
+  for step in catalog[work].steps {
+    match step {
+      :compute(duration) => now += duration
+      :wait => now = max(now, last_child_end)
+      :call(invocation) => {
+        duration = try ideal_duration(catalog, invocation.work)
+        if invocation.timeout is some(timeout) and duration >= timeout { return none }
+        last_child_end = max(last_child_end, now + duration)
+      }
+    }
+  }
+
+  max(now, last_child_end)
+}
+
+test "on a perfect network, each job that has enough time is done at the ideal moment" (seed: Int) {
+  var scenario = parse(generate(Shape { seed, jobs: 3, faults: 0 })), expected = List<Text>()
+  scenario.conditions = Weather.instant.conditions
+  for (time, action) in scenario.actions {
+    :submit(job) = action else continue
+    if ideal_duration(scenario.catalog, job.task.work) is some(duration)
+        and duration < job.timeout {
+      expected.push("done {(time + duration).ms()}")
+    }
+  }
+
+  answers = run(scenario).answers()
+  done = answers.split_text(", ").filter(answer => answer.starts_with("done"))
+  expect done.sorted().join(", ") == expected.sorted().join(", ")
 }
