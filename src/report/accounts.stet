@@ -46,7 +46,8 @@ fn useful_calls(history: History) -> Map<CallId, Time> {
       adopted_at = max(inherited, last_adoption(history.calls[id]))
 
       // A call whose release was lost can be adopted and collected again. It still counts once.
-      useful[id] = max(adopted_at, useful.get(id) else 0s)
+      if useful.get(id) is some(known) and known >= adopted_at { continue }
+      useful[id] = adopted_at
       collectors.push((id, adopted_at))
     }
   }
@@ -90,18 +91,16 @@ pub fn work_ms_with(accounts: [Account], fate: Fate) -> Int {
 pub data Totals { done_ms: Int, useful_ms: Int, saved_ms: Int, wasted_ms: Int }
 
 pub fn Totals.of(accounts: [Account]) -> Totals {
-  // The kinds of waste that the report lists leave nothing out.
+  // The kinds of waste leave nothing out, and count nothing twice.
   claim result.done_ms == result.useful_ms + result.wasted_ms
-  claim result.wasted_ms
-    == work_ms_with(accounts, :crashed)
-      + work_ms_with(accounts, :canceled)
-      + work_ms_with(accounts, :late)
-      + work_ms_with(accounts, :unwanted)
 
   Totals {
     done_ms: accounts.sum(account => account.work_ms),
     useful_ms: work_ms_with(accounts, :useful),
     saved_ms: accounts.sum(account => account.saved_ms),
-    wasted_ms: accounts.sum(account => if account.fate == :useful { 0 } else { account.work_ms }),
+    wasted_ms: work_ms_with(accounts, :crashed)
+      + work_ms_with(accounts, :canceled)
+      + work_ms_with(accounts, :late)
+      + work_ms_with(accounts, :unwanted),
   }
 }

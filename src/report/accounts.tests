@@ -1,3 +1,5 @@
+import /src/node/work { Catalog }
+import /src/sim/generate { Shape, generate }
 import /src/sim/parse { parse }
 import /src/sim/simulation
 
@@ -53,4 +55,58 @@ test "a child that times out makes its sibling unwanted" {
     "work both on api; call scan; call lookup within 5ms; at 0ms job web both within 2s"
   )
   expect work_ms_with(accounts, :late) == 5 and work_ms_with(accounts, :unwanted) == 5
+}
+
+test "a call that two jobs collected is counted once" {
+  // The split swallows the first job's release, so the finished call is there for the second.
+  scenario = parse("""
+    nodes web db
+    work scan on db
+      compute 50ms
+    at 0ms job web scan within 1s
+    at 55ms split web
+    at 55ms crash web
+    at 60ms heal
+    at 60ms restart web
+    at 60ms job web scan within 1s
+    """)
+
+  history = History.of(simulation.run(scenario))
+  expect history.jobs.all((_, job) => job.answer is some((_, :value(_))))
+  expect settle(history).values() == [Account { fate: :useful, work_ms: 50, saved_ms: 50 }]
+}
+
+fn cost_ms(catalog: Catalog, work: Str) -> Int {
+  catalog[work].steps.sum(step => match step {
+    :compute(duration) => duration.ms()
+    :call(invocation) => cost_ms(catalog, invocation.work)
+    :wait => 0
+  })
+}
+
+test "the useful work is what the finished jobs would cost with no faults" (seed: Int) {
+  scenario = parse(generate(Shape { seed, nodes: 3, jobs: 5, faults: 5 }))
+  history = History.of(simulation.run(scenario))
+  accounts = settle(history)
+  expect accounts.size == history.calls.size
+  expect accounts.all((_, account) => 0 <= account.saved_ms <= account.work_ms)
+
+  var expected_ms = 0, collected = Set<CallId>()
+  for _, record in history.jobs {
+    if record.answer is some((_, :value(_))) {
+      expected_ms += cost_ms(scenario.catalog, record.job.task.work)
+    }
+  }
+
+  // A result that was used a second time cost nothing more.
+  for collector, inputs in history.inputs {
+    if accounts.get(collector) is some(account) and account.fate != :useful { continue }
+    for id in inputs {
+      if not collected.add(id) {
+        expected_ms -= cost_ms(scenario.catalog, history.calls[id].task.work)
+      }
+    }
+  }
+
+  expect Totals.of(accounts.values()).useful_ms == expected_ms
 }
