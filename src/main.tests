@@ -46,6 +46,7 @@ test "a generated scenario can be run" with scenarios {
     write_file("random", run_command("generate --seed 3 --jobs 5").stdout)
     expect total("random", "Jobs") == "5"
     expect run_command("generate --nodes 1").exit_code == 2
+    expect run_command("generate --jobs 92337203685477580").exit_code == 2
   })
 }
 

@@ -2,8 +2,11 @@
 import cli
 import random { Rng }
 
-pub type NodeCount = Int where it >= 2, "has to be at least 2"
-pub type Count = Int where it >= 0, "can't be negative"
+// With more jobs or faults, the last could come after a year, which a scenario can't express.
+const max_count = 50_000_000
+
+pub type NodeCount = Int where 2 <= it <= max_count, "has to be from 2 to 50,000,000"
+pub type Count = Int where 0 <= it <= max_count, "has to be from 0 to 50,000,000"
 
 pub data Shape {
   seed: Int = 1,         // the same seed gives the same scenario
