@@ -25,7 +25,7 @@ pub type Node {
   attempts: Map<CallId, Attempt> = Map(),
   calls: Map<CallId, Call> = Map(),
   by_link: Map<Link, CallId> = Map(),
-  // The orphans of each restarted caller, by task. Those that have ended are dropped on lookup.
+  // The orphans of each restarted caller, by task and in order of deadline. Some may have ended.
   adoptable: Map<(NodeName, Task), List<CallId>> = Map(),
   alarms: Map<CallId, Time> = Map(),
 }
@@ -116,14 +116,22 @@ fn Node.find_orphans(edit self, now: Time, edit out: Outbox) {
       @adoptable.get_or_insert((link.parent.node, task), []).push(id)
     }
   }
+
+  for key in @adoptable.keys() {
+    @adoptable[key].sort_by(id => @calls[id].custody.request.deadline)
+  }
 }
 
 // The latest deadline that fits is taken, which leaves the others for more urgent callers.
-fn Node.orphan_for(edit self, request: Request, now: Time) -> CallId? {
+fn Node.take_orphan(edit self, request: Request, now: Time) -> CallId? {
   edit orphans = @adoptable.get((request.link.parent.node, request.task)) else return none
-  orphans.retain(id => @calls.has(id))
-  matches = orphans.filter(id => @calls[id].custody.can_adopt(request, @restarts, now))
-  matches.max_by(id => @calls[id].custody.request.deadline)
+  while orphans.last() is some(last) and not @calls.has(last) { orphans.pop() }
+
+  index = try orphans.find_last_where(id => {
+    @calls.get(id) is some(call) and call.custody.can_adopt(request, @restarts, now)
+  })
+
+  orphans.remove(index)
 }
 
 fn Node.on_request(edit self, request: Request, now: Time, edit out: Outbox) {
@@ -132,7 +140,7 @@ fn Node.on_request(edit self, request: Request, now: Time, edit out: Outbox) {
 
   if @by_link.get(request.link) is some(id) {
     @pass_request(id, request, now, edit out)
-  } else if @orphan_for(request, now) is some(id) {
+  } else if @take_orphan(request, now) is some(id) {
     @by_link.swap_remove(@calls[id].custody.request.link)
     @by_link[request.link] = id
     @pass_request(id, request, now, edit out)

@@ -89,3 +89,19 @@ test "of two callers that want one orphan, the second gets a new call" {
   expect db.by_link
     == Map.of_pairs([(first.link, call_id("db")), (second.link, call_id("db", serial: 2))])
 }
+
+test "callers with different deadlines each adopt the orphan that fits" {
+  var db = new_node("db")
+  deadlines = each([1s, 2s], [2s, 1s])
+  for slot, deadline in deadlines {
+    link = Link { parent: call_id("api"), slot }
+    _ = db.hears(1ms, "api", :request(Request { ..first_request(), link, deadline }))
+  }
+
+  for slot, deadline in each([1s, 2s], [2s, 1s]) {
+    link = Link { parent: call_id("api", restart: 1), slot }
+    _ = db.hears(50ms, "api", :request(Request { ..first_request(), link, deadline }), restart: 1)
+  }
+
+  expect db.calls.size == 2 and db.calls.all((_, call) => not call.custody.is_orphan())
+}

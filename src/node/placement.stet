@@ -33,8 +33,13 @@ pub fn Placement.choose(
 fn Placement.take_offer(edit self, task: Task, deadline: Time, now: Time) -> CallId? {
   edit offers = @offers.get(task) else return none
   offers.retain((_, offer) => now < min(offer.grace_end, offer.deadline))
-  usable = offers.values().filter(offer => offer.deadline <= deadline)
-  best = try usable.max_by(offer => offer.deadline)
-  offers.swap_remove(best.orphan)
-  best.orphan
+  var best: Offer? = none
+  for _, offer in offers {
+    is_better = if best is some(other) { offer.deadline > other.deadline } else { true }
+    if offer.deadline <= deadline and is_better { best = offer }
+  }
+
+  chosen = try best
+  offers.swap_remove(chosen.orphan)
+  chosen.orphan
 }

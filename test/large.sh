@@ -1,0 +1,16 @@
+#!/bin/sh
+# Runs large scenarios through the built program, $PROGRAM.
+set -eu
+
+"$PROGRAM" generate --nodes 50 --jobs 10000 --faults 2500 > random
+"$PROGRAM" run random > out
+grep -Eq '^Jobs +10,000$' out
+
+# Thousands of identical orphans are on offer at once, and each job has to adopt its own.
+{
+  printf 'nodes web db\nwork scan on db\ncompute 500ms\nat 100ms crash web\nat 200ms restart web\n'
+  seq 5000 | sed 's/.*/at 0ms job web scan within 2s/'
+} > identical
+"$PROGRAM" run identical --totals > out
+grep -Eq '^  orphaned and adopted +5,000$' out
+grep -Eq '^  wasted +0ms$' out
