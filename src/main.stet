@@ -5,6 +5,7 @@ import ./report/report
 import ./sim/generate { Shape, generate }
 import ./sim/line { is_valid_duration }
 import ./sim/parse { parse }
+import ./sim/scenario { Scenario }
 import ./sim/simulation
 
 // Simulates servers that find orphaned remote calls, and adopt or cancel them.
@@ -35,6 +36,15 @@ fn print(text: Str) -> u8 {
   0
 }
 
+// Such a scenario is still run, since seeing what goes wrong may be its purpose.
+fn warn_of_short_lease(scenario: Scenario) {
+  needed = scenario.renewal_time()
+  if scenario.timing.lease > needed { return }
+  io.print_error(
+    "orphans: warning: healthy calls may be orphaned unless the lease is over {needed}"
+  )
+}
+
 fn run(file: cli.FileOrDash, options: Run) -> u8 {
   bytes = (io.reader_or_stdin(file.path()).read_all()) catch e { return report_error(2, "{e}") }
   text = bytes.utf8() else return report_error(1, "the scenario isn't UTF-8")
@@ -44,6 +54,7 @@ fn run(file: cli.FileOrDash, options: Run) -> u8 {
 
   if options.grace is some(grace) { scenario.timing.grace = grace }
   if options.seed is some(seed) { scenario.seed = seed }
+  warn_of_short_lease(scenario)
   log = simulation.run(scenario)
   print(if options.totals { report.totals_report(log) } else { report.full_report(log) })
 }

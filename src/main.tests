@@ -50,6 +50,19 @@ test "a generated scenario can be run" with scenarios {
   })
 }
 
+test "a lease that's too short for the tree gets a warning" with scenarios {
+  chain = "nodes a b\nwork f on b\ncall g\nwork g on a\ncompute 1s\nat 0ms job a f within 2s\nlatency 40ms"
+  with_tool(() => {
+    short = run_command("run -", input: "{chain}\nlease 105ms")
+    expect short.stderr
+      == "orphans: warning: healthy calls may be orphaned unless the lease is over 105ms\n"
+
+    enough = run_command("run -", input: "{chain}\nlease 106ms")
+    expect enough.stderr == "" and not enough.stdout.contains("adopted by")
+    expect run_command("run -", input: "{chain}\nlease 104ms").stdout.contains("adopted by")
+  })
+}
+
 test "each kind of failure has its exit code" with scenarios {
   with_tool(() => {
     expect run_command("run -", input: "nodes a\nat 1s crash b") == CommandResult {

@@ -1,5 +1,6 @@
 // The kinds of work that calls do. Every node has the same catalog.
 import fnv
+import graph { Graph }
 import ./protocol { NodeName, Task, Time }
 
 pub type Catalog = Map<Text, Work>
@@ -36,4 +37,18 @@ pub fn result_of(task: Task, child_results: [u32]) -> u32 {
   var digest = fnv.hash_32("{task}")
   for child_result in child_results { digest = fnv.hash_32(child_result.be_bytes(), digest) }
   digest
+}
+
+// The length of the longest chain of calls. Fails with a cycle of positions if work calls itself.
+pub fn tree_depth(catalog: Catalog) -> Int {
+  callees = catalog.map((_, work) => work.steps.filter_map(step => {
+    if step is :call(invocation) { catalog.position(invocation.work) } else { none }
+  }))
+
+  var depths = List.filled(catalog.size, 0)
+  for position in Graph.of_lists(callees).reverse_toposort() {
+    depths[position] = 1 + (callees[position].map(callee => depths[callee]).max() else 0)
+  }
+
+  depths.max() else 0
 }

@@ -1,7 +1,6 @@
 // Reads the `work` blocks of a scenario file.
-import graph { Graph }
 import /src/node/protocol { NodeName }
-import /src/node/work { Argument, Catalog, Invocation, Step, Work }
+import /src/node/work { Argument, Catalog, Invocation, Step, Work, tree_depth }
 import ./line { Line }
 
 // A `work` line and the steps below it.
@@ -105,10 +104,6 @@ fn read_argument(line: Line, word: Str, caller: Signature) -> Argument {
 }
 
 fn find_recursion(catalog: Catalog) -> Int? {
-  callees = catalog.map((_, work) => work.steps.filter_map(step => {
-    if step is :call(invocation) { catalog.position(invocation.work) } else { none }
-  }))
-
-  _ = Graph.of_lists(callees).reverse_toposort() catch cycle { return Int(cycle.nodes[0]) }
+  _ = tree_depth(catalog) catch cycle { return Int(cycle.nodes[0]) }
   none
 }

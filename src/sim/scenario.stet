@@ -1,7 +1,7 @@
 // All that decides a run.
 import /src/node/context { Timing }
 import /src/node/protocol { NodeName, Task, Time }
-import /src/node/work { Catalog }
+import /src/node/work { Catalog, tree_depth }
 import ./network { Conditions }
 
 pub type Fault = crash(NodeName) | restart(NodeName) | split(List<NodeName>) | heal
@@ -16,4 +16,11 @@ pub data Scenario {
   conditions: Conditions = Conditions {},
   seed: Int = 1,
   actions: List<(Time, Action)>,  // These are in order of time.
+}
+
+// The longest that a healthy call can be left holding a lease before the next one reaches it,
+// counted from when the job granted it. A lease that isn't longer than this makes false orphans.
+pub fn Scenario.renewal_time(self) -> Duration {
+  depth = tree_depth(@catalog) catch _ { panic("a scenario's work never calls itself") }
+  @timing.heartbeat + @conditions.max_latency * depth
 }
