@@ -2,7 +2,7 @@
 import ./child { Child, child_deadline }
 import ./context { Context }
 import ./custody { Custody, Reply }
-import ./effects { Ending, Outbox }
+import ./effects { Ending, Message, Outbox }
 import ./placement { Placement }
 import ./protocol { CallId, Link, Offer, Outcome, Request, Time }
 import ./work { Invocation, result_of }
@@ -153,8 +153,24 @@ fn Call.release_children(self, edit out: Outbox) {
   }
 }
 
+spec fn may_send(custody: Custody, message: Message) -> Bool {
+  own = custody.request
+  match message {
+    :request(request) => not custody.is_orphan()
+      and request.deadline <= own.deadline
+      and request.lease_end <= own.lease_end
+    :reply(reply) => not custody.is_orphan() and reply.link == own.link
+    :offer(_) => custody.is_orphan()
+    :release(_) | :restarted => true
+  }
+}
+
 // Any message may be lost, so the call repeats whichever suits its state until that changes.
 fn Call.send_heartbeat(edit self, context: Context, edit out: Outbox) {
+  claim every index in (old out.messages.size)..out.messages.size {
+    may_send(@custody, out.messages[index].1)
+  }
+
   Request { link, task, deadline, .. } = @custody.request
   if @custody.grace_end is some(grace_end) {
     out.send(link.parent.node, :offer(Offer { orphan: @id, link, task, deadline, grace_end }))
