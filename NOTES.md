@@ -19,3 +19,20 @@
    descendant, whatever the network does.
 6. A job is answered at most once, and crashes and adoptions never change its result.
 7. The report counts every millisecond of work once, as useful or as wasted.
+
+## Other rules
+- All nodes read one clock, and a node can compute any number of calls at once.
+- Work may run more than once. A caller repeats its request to the same host until its deadline, and
+  doesn't fail over to another.
+- Without an offer, a caller takes a work's hosts in turn. A restarted node waits one heartbeat for
+  offers before it starts anything. A request that reaches a matching orphan adopts it, offer or not.
+- A result that arrives exactly at the deadline is late. A child that times out fails its parent,
+  and so its job, and its siblings are canceled. An orphan that has failed is canceled at once.
+- A job that's given to a node that's down is dropped, and reported as unanswered.
+- Jobs are numbered in order of time. Lines with the same time happen in the file's order, before any
+  message or alarm at that time.
+- A message is lost if a split separates its nodes when it's sent or when it arrives. A node's
+  messages to itself are instant, and never lost to the network.
+- Work counts as saved when a parent takes its orphan back after a split, as well as after a restart.
+- Times are whole milliseconds, up to a year. `generate` takes counts up to 50,000,000, which keeps
+  its times within that.
