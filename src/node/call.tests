@@ -56,3 +56,15 @@ test "a call stops at its deadline" {
   expect bench.sent_at(150ms) == ""
   expect bench.saw(:ended(:expired))
 }
+
+test "a result that arrives exactly at the child's deadline is late" {
+  var bench = Bench(successor_request())
+  _ = bench.sent_at(150ms)
+  [(_, :request(request))] = bench.out.messages else panic("the call has just started its child")
+  reply = Custody(request).publish(call_id("disk"), :value(7), Restarts(), 600ms)
+    else panic("the child may publish")
+
+  (now, is_late) = each((649ms, false), (650ms, true))
+  bench.call.on_reply(reply, now, edit bench.out)
+  expect bench.call.is_waiting_for(0) == is_late
+}

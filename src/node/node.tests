@@ -105,3 +105,13 @@ test "callers with different deadlines each adopt the orphan that fits" {
 
   expect db.calls.size == 2 and db.calls.all((_, call) => not call.custody.is_orphan())
 }
+
+test "an offer is turned down if its parent has ended, but kept if it died in a crash" {
+  var web = new_node("web")
+  link = Link { parent: call_id("web"), slot: 0 }
+  offer = Offer { orphan: call_id("disk"), link, task: task("read"), deadline: 1s, grace_end: 1s }
+  expect summary(web.hears(1ms, "disk", :offer(offer))) == "release to disk"
+
+  _ = web.reboot(2ms)
+  expect summary(web.hears(3ms, "disk", :offer(offer))) == ""
+}

@@ -35,3 +35,18 @@ test "an offer is passed over for other arguments, an earlier deadline or a late
   (argument, deadline, now) = each(("b", 1s, 200ms), ("a", 999ms, 200ms), ("a", 1s, 400ms))
   expect placement.choose(task("scan", argument), deadline, hosts, now) == "db1"
 }
+
+test "a patient caller leaves the earlier deadline's offer for an urgent one" {
+  var placement = with_offer_from_db3()
+  link = first_request().link
+  placement.add_offer(Offer {
+    orphan: call_id("db2"),
+    link,
+    task: task("scan"),
+    deadline: 2s,
+    grace_end: 400ms,
+  })
+
+  expect placement.choose(task("scan"), 2s, hosts, 0ms) == "db2"
+  expect placement.choose(task("scan"), 1s, hosts, 0ms) == "db3"
+}
