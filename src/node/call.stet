@@ -111,7 +111,10 @@ fn Call.run_steps(edit self, context: Context, edit placement: Placement, edit o
         out.record(@id, :computing(duration))
       }
       :call(_) if @custody.is_orphan() => return
-      :call(invocation) => @start_child(invocation, context, edit placement)
+      :call(invocation) => {
+        deadline = @start_child(invocation, context, edit placement)
+        if now >= deadline { return @finish(:timed_out, now, edit out) }
+      }
       :wait => if @children.any(child => child.is_pending()) { return }
     }
 
@@ -119,19 +122,22 @@ fn Call.run_steps(edit self, context: Context, edit placement: Placement, edit o
   }
 }
 
+// Returns the child's deadline, which has already come if its timeout is zero.
 fn Call.start_child(
   edit self,
   invocation: Invocation,
   context: Context,
   edit placement: Placement,
-) {
+) -> Time {
   now = context.now
   task = invocation.task(@custody.request.task, now)
   cutoff = invocation.timeout.map(timeout => now + timeout)
   hosts = context.catalog[task.work].hosts
-  host = placement.choose(task, child_deadline(@deadline(), cutoff), hosts, now)
+  deadline = child_deadline(@deadline(), cutoff)
+  host = placement.choose(task, deadline, hosts, now)
   @children.push(Child(@children.size, host, task, cutoff))
   @next_heartbeat = now
+  deadline
 }
 
 fn Call.finish_if_complete(edit self, now: Time, edit out: Outbox) {

@@ -97,6 +97,22 @@ test "a job times out if a host stays down" {
   expect run_chain("at 110ms crash disk").answers() == "timed out 2000"
 }
 
+test "a child that's given no time fails its parent at once, even if nobody else wakes it" {
+  scenario = parse("""
+    nodes web api db
+    work report on api
+      compute 10ms
+      call scan within 0ms
+    work scan on db
+    at 0ms job web report within 2s
+    {each("", "at 5ms crash web")}
+    """)
+
+  log = run(scenario)
+  expect log.when(event => event is :finished(:timed_out)) == "api.0#1 12"
+  audit(scenario, log)
+}
+
 // The first job takes db1's turn, so that the second one's scan runs on db2.
 fn run_replicas(call: Str) -> Trace {
   run(parse("""
