@@ -1,7 +1,7 @@
 // One running call: it works through its steps, and keeps in touch with its parent and children.
 import ./child { Child, child_deadline }
 import ./context { Context }
-import ./custody { Custody, Reply }
+import ./custody { Custody, Reply, orphan_cause }
 import ./effects { Ending, Message, Outbox }
 import ./placement { Placement }
 import ./protocol { CallId, Link, Offer, Outcome, Request, Time }
@@ -16,6 +16,10 @@ pub type Call {
   outcome: Outcome? = none,
   next_heartbeat: Time,
 }
+  claim every method { @id == old @id }
+  // A call can't give itself more time, or change its own parent.
+  claim every method except [on_request] { @custody.request == old @custody.request }
+  claim every method except [on_request, advance] { @custody == old @custody }
 
 pub fn Call.start(take id: CallId, request: Request, now: Time, edit out: Outbox) -> Call {
   out.record(id, :started(request))
@@ -63,6 +67,32 @@ pub fn Call.advance(
   edit placement: Placement,
   edit out: Outbox,
 ) -> Time? {
+  spec grace = context.timing.grace
+
+  // A grace period begins as soon as there's a cause, and is never begun again.
+  claim @custody.grace_end
+    == if (old @custody).is_orphan() {
+      old @custody.grace_end
+    } else if orphan_cause(@custody.request, context.restarts, context.now) is not none {
+      context.now + grace
+    } else {
+      none
+    }
+
+  claim (result is none)
+    == (context.now >= @custody.request.deadline
+      or (@custody.grace_end is some(grace_end)
+        and (context.now >= grace_end or @outcome == :timed_out)))
+
+  // An alarm for the present moment would be taken for the one that has just rung, and be lost.
+  claim if result is some(alarm) { context.now < alarm <= @custody.expiry() }
+
+  // So a call that's woken on time, and hears no more requests, can't outlast its lease by more
+  // than a grace period.
+  claim if context.now <= (old @custody).expiry() and result is some(alarm) {
+    alarm <= @custody.stop_time(grace) <= (old @custody).stop_time(grace)
+  }
+
   now = context.now
   if @custody.review(context.restarts, now, context.timing.grace) is some(cause) {
     out.record(@id, :orphaned(cause, now + context.timing.grace))
@@ -97,13 +127,23 @@ fn Call.ending(self, now: Time) -> Ending? {
   if now >= grace_end { :unadopted } else if @outcome == :timed_out { :hopeless } else { none }
 }
 
+// Whether the call isn't waiting for any child that's already late.
+spec fn Call.is_on_time(self, now: Time) -> Bool {
+  @outcome is not none
+    or every child in @children { not child.is_pending() or now < child.deadline(@deadline()) }
+}
+
 // An orphan goes on computing, in the hope of adoption, but starts no new calls.
 fn Call.run_steps(edit self, context: Context, edit placement: Placement, edit out: Outbox) {
+  claim @is_on_time(context.now)
+
   now = context.now
   if now >= @first_deadline() { return @finish(:timed_out, now, edit out) }
 
   steps = context.catalog[@custody.request.task.work].steps
   while now >= @busy_until {
+    invariant @is_on_time(now)
+
     step = steps.get(@next_step) else return @finish_if_complete(now, edit out)
     match step {
       :compute(duration) => {
@@ -197,6 +237,9 @@ fn Call.send_heartbeat(edit self, context: Context, edit out: Outbox) {
 
 // The earliest deadline of the call and the children that it's waiting for.
 fn Call.first_deadline(self) -> Time {
+  claim result <= @deadline()
+  claim every now: Time { (now < result) == (now < @deadline() and @is_on_time(now)) }
+
   var first = @deadline()
   for slot, child in @children {
     if @is_waiting_for(slot) { first = min(first, child.deadline(@deadline())) }

@@ -46,6 +46,16 @@ pub fn Custody.new(take request: Request) -> Custody { Custody { request, grace_
 
 pub fn Custody.is_orphan(self) -> Bool { @grace_end is not none }
 
+// The moment at which the call has to become an orphan or end, unless a request comes first.
+pub spec fn Custody.expiry(self) -> Time {
+  min(@request.deadline, @grace_end else @request.lease_end)
+}
+
+// The latest that the call may still be running, if no more requests come.
+pub spec fn Custody.stop_time(self, grace: Duration) -> Time {
+  min(@request.deadline, @grace_end else (@request.lease_end + grace))
+}
+
 // Makes the call an orphan if it has just become one, and then returns the cause.
 pub fn Custody.review(edit self, restarts: Restarts, now: Time, grace: Duration) -> Cause? {
   claim @request == old @request
@@ -76,6 +86,16 @@ fn is_successor(later: CallId, earlier: CallId) -> Bool {
 // Accepts a newer request from the parent of a call that isn't an orphan.
 pub fn Custody.renew(edit self, request: Request, restarts: Restarts, now: Time) -> Bool {
   claim if result { @request == request } else { self == old self }
+
+  // A parent that keeps asking keeps its child.
+  claim if not (old self).is_orphan()
+      and request.link == old @request.link
+      and request.task == old @request.task
+      and request.sequence > old @request.sequence
+      and now < old @request.deadline <= request.deadline
+      and orphan_cause(request, restarts, now) is none {
+    result
+  }
 
   if @is_orphan() or not is_repeat(request, @request) { return false }
   if not @can_serve(request, restarts, now) { return false }

@@ -39,6 +39,16 @@ pub fn Attempt.advance(
   edit placement: Placement,
   edit out: Outbox,
 ) -> Time? {
+  claim (result is none) == (context.now >= @job.deadline or old @answer is not none)
+  claim if result is some(alarm) { context.now < alarm <= @job.deadline }
+
+  // An answered job sends nothing, so its tree's lease runs out.
+  claim if result is none { out.messages == old out.messages }
+  claim every index in (old out.messages.size)..out.messages.size {
+    out.messages[index].1 is :request(request)
+      and request.lease_end <= context.now + context.timing.lease
+  }
+
   if context.now >= @job.deadline { @answer = :timed_out }
   if @answer is some(outcome) {
     out.events.push(:job(@job.number, :answered(outcome)))
