@@ -4,7 +4,7 @@ import ./context { Context }
 import ./custody { Custody, Reply, orphan_cause }
 import ./effects { Ending, Message, Outbox }
 import ./placement { Placement }
-import ./protocol { CallId, Link, Offer, Outcome, Request, Time }
+import ./protocol { CallId, Link, NodeName, Offer, Outcome, Request, Time }
 import ./work { Invocation, result_of }
 
 pub type Call {
@@ -34,6 +34,8 @@ pub fn Call.is_waiting_for(self, slot: Int) -> Bool {
 
 // Renews the lease, or has the request's sender adopt the call, if custody allows.
 pub fn Call.on_request(edit self, request: Request, context: Context, edit out: Outbox) {
+  claim out.messages == old out.messages
+
   deadline = @deadline()
   lease_end = @custody.request.lease_end
   if @custody.adopt(request, context.restarts, context.now) {
@@ -49,6 +51,9 @@ pub fn Call.on_request(edit self, request: Request, context: Context, edit out: 
 
 // An orphan collects nothing. Its children are orphans too, even if they haven't heard yet.
 pub fn Call.on_reply(edit self, reply: Reply, now: Time, edit out: Outbox) {
+  claim out.has_only_added(old out, (_, message) => @is_own_release(message))
+  claim if @custody.is_orphan() { self == old self }
+
   slot = reply.link.slot
   if @custody.is_orphan() or not @is_waiting_for(slot) { return }
   if now >= @children[slot].deadline(@deadline()) { return }
@@ -68,6 +73,8 @@ pub fn Call.advance(
   edit out: Outbox,
 ) -> Time? {
   spec grace = context.timing.grace
+  claim out.has_only_added(old out, (to, message) => @may_send(to, message))
+  claim if result is none { @has_released_children(out) }
 
   // A grace period begins as soon as there's a cause, and is never begun again.
   claim @custody.grace_end
@@ -113,7 +120,12 @@ pub fn Call.advance(
   @next_alarm(now)
 }
 
-pub fn Call.on_release(self, edit out: Outbox) { @end(:released, edit out) }
+pub fn Call.on_release(self, edit out: Outbox) {
+  claim out.has_only_added(old out, (_, message) => @is_own_release(message))
+  claim @has_released_children(out)
+
+  @end(:released, edit out)
+}
 
 // A cancellation spreads down the tree by these releases. If one is lost, the lease does the job.
 fn Call.end(self, ending: Ending, edit out: Outbox) {
@@ -136,6 +148,7 @@ spec fn Call.is_on_time(self, now: Time) -> Bool {
 // An orphan goes on computing, in the hope of adoption, but starts no new calls.
 fn Call.run_steps(edit self, context: Context, edit placement: Placement, edit out: Outbox) {
   claim @is_on_time(context.now)
+  claim out.has_only_added(old out, (_, message) => @is_own_release(message))
 
   now = context.now
   if now >= @first_deadline() { return @finish(:timed_out, now, edit out) }
@@ -193,28 +206,54 @@ fn Call.finish(edit self, outcome: Outcome, now: Time, edit out: Outbox) {
   out.record(@id, :finished(outcome))
 }
 
+spec fn Call.is_own_release(self, message: Message) -> Bool {
+  message is :release(link) and link.parent == @id
+}
+
+spec fn Call.has_released_children(self, out: Outbox) -> Bool {
+  every slot, child in @children {
+    not @is_waiting_for(slot)
+      or out.messages.has((child.host, :release(Link { parent: @id, slot })))
+  }
+}
+
 fn Call.release_children(self, edit out: Outbox) {
+  claim out.has_only_added(old out, (_, message) => @is_own_release(message))
+  claim @has_released_children(out)
+
   for slot, child in @children {
     if @is_waiting_for(slot) { out.send(child.host, :release(Link { parent: @id, slot })) }
   }
 }
 
-spec fn may_send(custody: Custody, message: Message) -> Bool {
-  own = custody.request
+// All that a call may ever send.
+pub spec fn Call.may_send(self, to: NodeName, message: Message) -> Bool {
+  own = @custody.request
   match message {
-    :request(request) => not custody.is_orphan()
+    :request(request) => not @custody.is_orphan()
+      and request.link.parent == @id
+      and request.ancestors == own.ancestors + [own.link.parent]
       and request.deadline <= own.deadline
       and request.lease_end <= own.lease_end
-    :reply(reply) => not custody.is_orphan() and reply.link == own.link
-    :offer(_) => custody.is_orphan()
-    :release(_) | :restarted => true
+    :reply(reply) => not @custody.is_orphan()
+      and to == own.link.parent.node
+      and reply.link == own.link
+      and reply.call == @id
+      and reply.outcome == @outcome
+    :offer(offer) => @custody.is_orphan()
+      and to == own.link.parent.node
+      and offer.orphan == @id
+      and offer.task == own.task
+    :release(_) => @is_own_release(message)
+    :restarted => false
   }
 }
 
 // Any message may be lost, so the call repeats whichever suits its state until that changes.
 fn Call.send_heartbeat(edit self, context: Context, edit out: Outbox) {
-  claim every index in (old out.messages.size)..out.messages.size {
-    may_send(@custody, out.messages[index].1)
+  claim out.has_only_added(old out, (to, message) => @may_send(to, message))
+  claim if @custody.is_orphan() or @outcome is not none {
+    out.messages.size == old out.messages.size + 1
   }
 
   Request { link, task, deadline, .. } = @custody.request

@@ -7,7 +7,7 @@ pub data Parent { id: CallId, ancestors: List<CallId>, deadline: Time, lease_end
 pub type Child {
   slot: Int,
   pub readonly host: NodeName,
-  task: Task,
+  pub readonly task: Task,
   cutoff: Time?,  // When the child's own timeout ends, if it has one.
   requests_sent: Int,
   pub result: u32?,

@@ -40,6 +40,19 @@ pub data Outbox {
   events: List<Event> = [],  // These are for the report. No rule reads them.
 }
 
+// Whether it has all the messages of an earlier outbox, and those added since are all allowed.
+pub spec fn Outbox.has_only_added(
+  self,
+  earlier: Outbox,
+  is_allowed: fn(NodeName, Message) -> Bool,
+) -> Bool {
+  earlier.messages.size <= @messages.size
+    and (every index in 0..earlier.messages.size { @messages[index] == earlier.messages[index] })
+    and every index in earlier.messages.size..@messages.size {
+      is_allowed(@messages[index].0, @messages[index].1)
+    }
+}
+
 pub fn Outbox.send(edit self, take to: NodeName, take message: Message) {
   @messages.push((to, message))
 }

@@ -1,8 +1,8 @@
 // The root of a call tree. A job outlives crashes, and its node makes a new attempt after each.
 import ./child { Child, Parent }
-import ./context { Context }
+import ./context { Context, Timing }
 import ./custody { Reply }
-import ./effects { Outbox }
+import ./effects { Message, Outbox }
 import ./placement { Placement }
 import ./protocol { CallId, Outcome, Task, Time }
 
@@ -15,6 +15,8 @@ pub type Attempt {
   answer: Outcome? = none,
   next_heartbeat: Time,
 }
+  claim if @child is some(child) { child.task == @job.task }
+  claim every method { @id == old @id and @job == old @job }
 
 pub fn Attempt.start(
   take id: CallId,
@@ -32,6 +34,16 @@ pub fn Attempt.on_reply(edit self, reply: Reply, now: Time, edit out: Outbox) {
   @answer = reply.outcome
 }
 
+// All that an attempt may ever send.
+pub spec fn Attempt.may_send(self, message: Message, now: Time, timing: Timing) -> Bool {
+  message is :request(request)
+    and request.link.parent == @id
+    and request.ancestors.is_empty()
+    and request.task == @job.task
+    and request.deadline <= @job.deadline
+    and request.lease_end == now + timing.lease
+}
+
 // Does all that's due. Returns when to call it again, or none if the job has been answered.
 pub fn Attempt.advance(
   edit self,
@@ -44,9 +56,9 @@ pub fn Attempt.advance(
 
   // An answered job sends nothing, so its tree's lease runs out.
   claim if result is none { out.messages == old out.messages }
-  claim every index in (old out.messages.size)..out.messages.size {
-    out.messages[index].1 is :request(request)
-      and request.lease_end <= context.now + context.timing.lease
+  claim out.has_only_added(old out, (_, message) => @may_send(message, context.now, context.timing))
+  claim if result is not none and context.now >= old @next_heartbeat {
+    out.messages.size == old out.messages.size + 1
   }
 
   if context.now >= @job.deadline { @answer = :timed_out }
