@@ -35,6 +35,12 @@ pub fn Call.is_waiting_for(self, slot: Int) -> Bool {
 // Renews the lease, or has the request's sender adopt the call, if custody allows.
 pub fn Call.on_request(edit self, request: Request, context: Context, edit out: Outbox) {
   claim out.messages == old out.messages
+  claim @custody == old @custody or @custody.request == request
+  claim if (old @custody).can_adopt(request, context.restarts, context.now) {
+    @custody.request == request and not @custody.is_orphan()
+  } else {
+    @custody.request.link == old @custody.request.link
+  }
 
   deadline = @deadline()
   lease_end = @custody.request.lease_end

@@ -9,7 +9,7 @@ import ./protocol { CallId, Outcome, Task, Time }
 pub data Job { number: Int, task: Task, deadline: Time }
 
 pub type Attempt {
-  id: CallId,
+  pub readonly id: CallId,
   pub readonly job: Job,
   child: Child? = none,
   answer: Outcome? = none,

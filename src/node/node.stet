@@ -29,6 +29,16 @@ pub type Node {
   adoptable: Map<(NodeName, Task), List<CallId>> = Map(),
   alarms: Map<CallId, Time> = Map(),
 }
+  // Links and calls pair off, so only its current parent can reach a call.
+  claim every link, id in @by_link { @request_of(id)?.link == link }
+  claim every id, call in @calls {
+    call.id == id and @by_link.get(call.custody.request.link) == id
+  }
+  // No name is used twice.
+  claim every id, _ in @calls { id.serial <= @last_serial and not @attempts.has(id) }
+  claim every id, attempt in @attempts { attempt.id == id and id.serial <= @last_serial }
+
+spec fn Node.request_of(self, id: CallId) -> Request? { @calls.get(id)?.custody.request }
 
 pub fn Node.new(take name: NodeName, timing: Timing, take catalog: Catalog) -> Node {
   Node { name, timing, catalog }
@@ -68,6 +78,12 @@ pub fn Node.submit(edit self, take job: Job, now: Time, edit out: Outbox) {
 }
 
 pub fn Node.receive(edit self, envelope: Envelope, now: Time, edit out: Outbox) {
+  // A call's parent, task, deadline and lease come from a request, and from nowhere else.
+  claim every id, call in @calls {
+    call.custody.request == (old self).request_of(id)
+      or envelope.message == :request(call.custody.request)
+  }
+
   if @restarts.learn(envelope.sender, envelope.restart) { @find_orphans(now, edit out) }
 
   match envelope.message {
@@ -81,6 +97,9 @@ pub fn Node.receive(edit self, envelope: Envelope, now: Time, edit out: Outbox) 
 
 // Lets a call or an attempt do what's due. It's harmless to wake one early, or after it has ended.
 pub fn Node.wake(edit self, id: CallId, now: Time, edit out: Outbox) {
+  claim every other: CallId { other == id or @calls.get(other) == (old @calls).get(other) }
+  claim not @calls.has(id) or @request_of(id) == (old self).request_of(id)
+
   context = Context { now, timing: @timing, catalog: @catalog, restarts: @restarts }
   next_alarm = if edit @calls.get(id) is some(call) {
     call.advance(context, edit @placement, edit out)
@@ -107,6 +126,8 @@ fn Node.new_id(edit self) -> CallId {
 
 // Each call checks its own ancestry, so a deep descendant needn't wait to hear from its parent.
 fn Node.find_orphans(edit self, now: Time, edit out: Outbox) {
+  claim every id, call in @calls { call.custody.request == (old self).request_of(id) }
+
   for id in @calls.keys() { @wake(id, now, edit out) }
 
   @adoptable.clear()
@@ -124,6 +145,10 @@ fn Node.find_orphans(edit self, now: Time, edit out: Outbox) {
 
 // The latest deadline that fits is taken, which leaves the others for more urgent callers.
 fn Node.take_orphan(edit self, request: Request, now: Time) -> CallId? {
+  claim if result is some(id) {
+    @calls.get(id) is some(call) and call.custody.can_adopt(request, @restarts, now)
+  }
+
   edit orphans = @adoptable.get((request.link.parent.node, request.task)) else return none
   while orphans.last() is some(last) and not @calls.has(last) { orphans.pop() }
 
@@ -135,21 +160,37 @@ fn Node.take_orphan(edit self, request: Request, now: Time) -> CallId? {
 }
 
 fn Node.on_request(edit self, request: Request, now: Time, edit out: Outbox) {
+  // The request reaches its own link's call or an orphan that it may adopt, and no other.
+  claim every id, call in old @calls {
+    @calls.get(id) == call
+      or call.custody.request.link == request.link
+      or call.custody.can_adopt(request, @restarts, now)
+  }
+
+  claim every id, call in @calls {
+    call.custody.request == (old self).request_of(id) or call.custody.request == request
+  }
+
+  // A live request isn't ignored. If it has no call yet, it gets one, which has just what it asked.
+  claim if now >= @ready_at
+      and not @released.has(request.link)
+      and is_live(request, @restarts, now)
+      and not (old @by_link).has(request.link) {
+    @by_link.get(request.link) is some(id) and @request_of(id) == request
+  }
+
   if now < @ready_at { return }  // The caller will repeat it.
   if @released.has(request.link) or not is_live(request, @restarts, now) { return }
 
-  if @by_link.get(request.link) is some(id) {
-    @pass_request(id, request, now, edit out)
-  } else if @take_orphan(request, now) is some(id) {
-    @by_link.swap_remove(@calls[id].custody.request.link)
-    @by_link[request.link] = id
-    @pass_request(id, request, now, edit out)
-  } else {
-    @start_call(request, now, edit out)
-  }
+  id = @by_link.get(request.link)
+    else @take_orphan(request, now)
+    else return @start_call(request, now, edit out)
+  @pass_request(id, request, now, edit out)
 }
 
 fn Node.start_call(edit self, request: Request, now: Time, edit out: Outbox) {
+  proved require not @by_link.has(request.link)
+
   id = @new_id()
   @calls[id] = Call.start(id, request, now, edit out)
   @by_link[request.link] = id
@@ -157,12 +198,25 @@ fn Node.start_call(edit self, request: Request, now: Time, edit out: Outbox) {
 }
 
 fn Node.pass_request(edit self, id: CallId, request: Request, now: Time, edit out: Outbox) {
+  proved require @by_link.get(request.link) == id
+    or (not @by_link.has(request.link)
+      and @calls.get(id) is some(orphan)
+      and orphan.custody.can_adopt(request, @restarts, now))
+
+  edit call = @calls[id]
+  if call.custody.request.link != request.link {
+    @by_link.swap_remove(call.custody.request.link)
+    @by_link[request.link] = id
+  }
+
   context = Context { now, timing: @timing, catalog: @catalog, restarts: @restarts }
-  @calls[id].on_request(request, context, edit out)
+  call.on_request(request, context, edit out)
   @wake(id, now, edit out)
 }
 
 fn Node.on_reply(edit self, reply: Reply, now: Time, edit out: Outbox) {
+  claim every id, call in old @calls { @calls.get(id) == call or id == reply.link.parent }
+
   parent = reply.link.parent
 
   // The sender missed the announcement. Its call isn't released, since it may yet be adopted.
@@ -186,6 +240,11 @@ fn Node.release_if_unwanted(self, link: Link, host: NodeName, edit out: Outbox) 
 }
 
 fn Node.on_release(edit self, link: Link, now: Time, edit out: Outbox) {
+  // Its current parent can always end a call, and a former one can't.
+  claim every id, call in old @calls {
+    @calls.get(id) == if call.custody.request.link == link { none } else { call }
+  }
+
   @released.add(link, now, @timing.lease)
   id = @by_link.get(link) else return
   @calls[id].on_release(edit out)
