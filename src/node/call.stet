@@ -80,7 +80,10 @@ pub fn Call.advance(
 ) -> Time? {
   spec grace = context.timing.grace
   claim out.has_only_added(old out, (to, message) => @may_send(to, message))
-  claim if result is none { @has_released_children(out) }
+  claim if result is none {
+    @has_released_children(out)
+      and out.has_only_added(old out, (_, message) => @is_own_release(message))
+  }
 
   // A grace period begins as soon as there's a cause, and is never begun again.
   claim @custody.grace_end

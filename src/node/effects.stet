@@ -53,6 +53,10 @@ pub spec fn Outbox.has_only_added(
     }
 }
 
+pub spec fn Outbox.has_alarms_of(self, earlier: Outbox) -> Bool {
+  every alarm in earlier.alarms { @alarms.has(alarm) }
+}
+
 pub fn Outbox.send(edit self, take to: NodeName, take message: Message) {
   @messages.push((to, message))
 }

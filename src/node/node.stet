@@ -1,8 +1,8 @@
 // A server. It passes each message and alarm to the call or job that it's for.
 import ./call { Call }
 import ./context { Context, Timing }
-import ./custody { Reply, is_live }
-import ./effects { Envelope, Outbox }
+import ./custody { Reply, is_live, orphan_cause }
+import ./effects { Envelope, Message, Outbox }
 import ./job { Attempt, Job }
 import ./placement { Placement }
 import ./protocol { CallId, Link, NodeName, Offer, Request, Restarts, Task, Time }
@@ -37,10 +37,14 @@ pub type Node {
   // No name is used twice.
   claim every id, _ in @calls { id.serial <= @last_serial and not @attempts.has(id) }
   claim every id, attempt in @attempts { attempt.id == id and id.serial <= @last_serial }
-
-spec fn Node.request_of(self, id: CallId) -> Request? { @calls.get(id)?.custody.request }
+  // No call is ever left without an alarm, which is what stops one that no message can reach.
+  claim every method {
+    if (old self).has_every_alarm() { @has_every_alarm() }
+  }
 
 pub fn Node.new(take name: NodeName, timing: Timing, take catalog: Catalog) -> Node {
+  claim result.has_every_alarm()
+
   Node { name, timing, catalog }
 }
 
@@ -53,6 +57,8 @@ pub fn Node.crash(self, edit out: Outbox) -> Saved {
 // The node announces its restart, and then listens for one heartbeat, so that offers can arrive
 // before it chooses where to send its calls.
 pub fn Node.recover(saved: Saved, nodes: [NodeName], now: Time, edit out: Outbox) -> Node {
+  claim result.has_every_alarm() and result.restart == saved.restart + 1
+
   Saved { name, timing, catalog, .. } = saved
   var node = Node {
     name,
@@ -72,6 +78,8 @@ pub fn Node.recover(saved: Saved, nodes: [NodeName], now: Time, edit out: Outbox
 }
 
 pub fn Node.submit(edit self, take job: Job, now: Time, edit out: Outbox) {
+  claim out.has_only_added(old out, (to, message) => @may_send(to, message, now))
+
   id = @new_id()
   @attempts[id] = Attempt.start(id, job, max(now, @ready_at), edit out)
   @wake(id, now, edit out)
@@ -82,6 +90,13 @@ pub fn Node.receive(edit self, envelope: Envelope, now: Time, edit out: Outbox) 
   claim every id, call in @calls {
     call.custody.request == (old self).request_of(id)
       or envelope.message == :request(call.custody.request)
+  }
+
+  claim @has_asked_for_alarms(old self, out) and out.has_alarms_of(old out)
+
+  // What's sent on news of a restart is judged by `find_orphans`, before the message is handled.
+  claim if envelope.restart <= (old @restarts).number(envelope.sender) {
+    out.has_only_added(old out, (to, message) => @may_send(to, message, now))
   }
 
   if @restarts.learn(envelope.sender, envelope.restart) { @find_orphans(now, edit out) }
@@ -99,6 +114,22 @@ pub fn Node.receive(edit self, envelope: Envelope, now: Time, edit out: Outbox) 
 pub fn Node.wake(edit self, id: CallId, now: Time, edit out: Outbox) {
   claim every other: CallId { other == id or @calls.get(other) == (old @calls).get(other) }
   claim not @calls.has(id) or @request_of(id) == (old self).request_of(id)
+  claim every other: CallId {
+    other == id or @alarms.get(other) == (old @alarms).get(other)
+  }
+
+  claim out.has_only_added(old out, (to, message) => @may_send(to, message, now))
+
+  // A call is gone once its time is up, and otherwise has an alarm that's still to ring.
+  claim if (old @calls).get(id) is some(call)
+      and (now >= call.custody.request.deadline
+        or (call.custody.grace_end is some(grace_end) and now >= grace_end)) {
+    not @calls.has(id)
+  }
+
+  claim @has_alarm(id)
+  claim @has_asked_for_alarms(old self, out) and out.has_alarms_of(old out)
+  claim if @calls.has(id) { @alarms.get(id) is some(alarm) and now < alarm }
 
   context = Context { now, timing: @timing, catalog: @catalog, restarts: @restarts }
   next_alarm = if edit @calls.get(id) is some(call) {
@@ -127,8 +158,36 @@ fn Node.new_id(edit self) -> CallId {
 // Each call checks its own ancestry, so a deep descendant needn't wait to hear from its parent.
 fn Node.find_orphans(edit self, now: Time, edit out: Outbox) {
   claim every id, call in @calls { call.custody.request == (old self).request_of(id) }
+  claim @has_asked_for_alarms(old self, out) and out.has_alarms_of(old out)
+  claim out.has_only_added(old out, (to, message) => @may_send(to, message, now))
 
-  for id in @calls.keys() { @wake(id, now, edit out) }
+  // No call is missed.
+  claim every _, call in @calls {
+    call.custody.is_orphan() or orphan_cause(call.custody.request, @restarts, now) is none
+  }
+
+  ids = @calls.keys()
+  for done, id in ids {
+    invariant every other, call in @calls {
+      ids[done..].has(other)
+        or call.custody.is_orphan()
+        or orphan_cause(call.custody.request, @restarts, now) is none
+    }
+
+    invariant out.has_only_added(
+      old out,
+      (to, message) => @may_send(to, message, now)
+        and not ids[done..].any(later => author(message) == later),
+    )
+
+    @wake(id, now, edit out)
+  }
+
+  @list_adoptable()
+}
+
+fn Node.list_adoptable(edit self) {
+  claim identical(self, Node { ..old self, adoptable: @adoptable })
 
   @adoptable.clear()
   for id, call in @calls {
@@ -160,6 +219,9 @@ fn Node.take_orphan(edit self, request: Request, now: Time) -> CallId? {
 }
 
 fn Node.on_request(edit self, request: Request, now: Time, edit out: Outbox) {
+  claim @has_asked_for_alarms(old self, out) and out.has_alarms_of(old out)
+  claim out.has_only_added(old out, (to, message) => @may_send(to, message, now))
+
   // The request reaches its own link's call or an orphan that it may adopt, and no other.
   claim every id, call in old @calls {
     @calls.get(id) == call
@@ -215,7 +277,10 @@ fn Node.pass_request(edit self, id: CallId, request: Request, now: Time, edit ou
 }
 
 fn Node.on_reply(edit self, reply: Reply, now: Time, edit out: Outbox) {
+  claim @has_asked_for_alarms(old self, out) and out.has_alarms_of(old out)
+  claim out.has_only_added(old out, (to, message) => @may_send(to, message, now))
   claim every id, call in old @calls { @calls.get(id) == call or id == reply.link.parent }
+  claim every id, call in @calls { call.custody.request == (old self).request_of(id) }
 
   parent = reply.link.parent
 
@@ -249,4 +314,40 @@ fn Node.on_release(edit self, link: Link, now: Time, edit out: Outbox) {
   id = @by_link.get(link) else return
   @calls[id].on_release(edit out)
   @forget(id)
+}
+
+spec fn Node.request_of(self, id: CallId) -> Request? { @calls.get(id)?.custody.request }
+
+// Whether the call, if it's running, will be woken in time to become an orphan or to end.
+spec fn Node.has_alarm(self, id: CallId) -> Bool {
+  call = @calls.get(id) else return true
+  @alarms.get(id) is some(alarm) and alarm <= call.custody.expiry()
+}
+
+spec fn Node.has_every_alarm(self) -> Bool {
+  every id, _ in @calls { @has_alarm(id) }
+}
+
+// Whether each alarm that the node has set since it was `earlier` is in the outbox.
+spec fn Node.has_asked_for_alarms(self, earlier: Node, out: Outbox) -> Bool {
+  every id, alarm in @alarms {
+    earlier.alarms.get(id) == alarm or out.alarms.has((alarm, id))
+  }
+}
+
+// The call or attempt that a message speaks for. A release may come after that has ended.
+spec fn author(message: Message) -> CallId? {
+  match message {
+    :request(request) => request.link.parent
+    :reply(reply) => reply.call
+    :offer(offer) => offer.orphan
+    :release(_) | :restarted => none
+  }
+}
+
+// Whether the message's author is running here, and may send it.
+spec fn Node.may_send(self, to: NodeName, message: Message, now: Time) -> Bool {
+  id = author(message) else return true
+  (@calls.get(id) is some(call) and call.may_send(to, message))
+    or (@attempts.get(id) is some(attempt) and attempt.may_send(message, now, @timing))
 }
