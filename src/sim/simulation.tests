@@ -1,8 +1,9 @@
-import /src/node/effects { CallEvent }
+import /src/node/effects { CallEvent, Ending }
 import /src/node/work { Catalog }
 import ./audit { audit }
 import ./generate { Shape, generate }
 import ./network { Conditions }
+import ./odd_scenarios { odd_scenario }
 import ./parse { parse }
 
 // With no faults, the three calls start at 2ms, 4ms and 6ms, and the job is answered at 512ms.
@@ -141,6 +142,30 @@ test "adoption extends the deadlines of the whole subtree" {
   expect run_replicas("call scan june within 560ms").answers() == "timed out 1, done 608"
 }
 
+// Random runs seldom reach this, since a restart is announced to every node.
+test "a descendant that never hears of the restart has its deadline extended too" {
+  scenario = parse("""
+    nodes web api db disk
+    work report on api
+      call query within 550ms
+    work query on db
+      call scan
+    work scan on disk
+      compute 600ms
+    at 0ms job web report within 2s
+    at 110ms crash api
+    at 120ms split disk
+    at 120ms restart api
+    at 121ms heal
+    """)
+
+  log = run(scenario)
+  expect log.when(event => event is :adopted(_)) == "db.0#1 154"
+  expect log.when(event => event == :extended(702ms)) == "disk.0#1 156"
+  expect log.answers() == "done 612"
+  audit(scenario, log)
+}
+
 test "an orphan with different arguments isn't adopted" {
   log = run_replicas("call scan $now")
   expect log.when(event => event is :adopted(_)) == ""
@@ -174,6 +199,71 @@ table Grace | length: Duration {
   short     | 60ms
   normal    | 300ms
   long      | 10s
+}
+
+test "the rules hold in odd scenarios" (seed: Int) {
+  scenario = parse(odd_scenario(seed))
+  audit(scenario, run(scenario))
+}
+
+// The kinds of thing that happened in a run, of those that the observer is meant to see.
+fn sights(log: Trace) -> Set<Text> {
+  var seen = Set<Text>(), deadlines = Map<CallId, Time>(), down = 0, splits = 0
+  for (_, entry) in log.entries {
+    match entry {
+      :fault(:crash(_)) => down += 1
+      :fault(:restart(_)) => down -= 1
+      :fault(:split(_)) => splits += 1
+      :fault(:heal) => splits = 0
+      :event(:job(_, :answered(:value(_)))) => { seen.add("a result") }
+      :event(:call(_, :orphaned(:ancestor_restarted(_), _))) => { seen.add("a deep orphan") }
+      :event(:call(id, :started(request))) => deadlines[id] = request.deadline
+      :event(:call(id, :adopted(request))) => {
+        if request.deadline > deadlines[id] { seen.add("a later deadline") }
+        seen.add(if request.link.parent.restart > 0 { "an adoption" } else { "a reunion" })
+      }
+      :event(:call(_, :ended(ending))) => { seen.add("{ending}") }
+      else => {}
+    }
+
+    if splits > 1 { seen.add("two splits") }
+  }
+
+  if down > 0 { seen.add("a node that stays down") }
+  if splits > 0 { seen.add("a split that never heals") }
+  seen
+}
+
+test "the first odd scenarios keep the rules, and between them have every kind of trouble" {
+  set_time_limit(120s)
+  var seen = Set<Text>()
+  for seed in 0..1000 {
+    scenario = parse(odd_scenario(seed))
+    log = run(scenario)
+    audit(scenario, log)
+    seen.add_all(sights(log))
+  }
+
+  expect seen == Set.of(
+    Ending.all.map(ending => "{ending}") + [
+      "a result",
+      "a deep orphan",
+      "an adoption",
+      "a reunion",
+      "a later deadline",
+      "two splits",
+      "a node that stays down",
+      "a split that never heals",
+    ]
+  )
+}
+
+test "with no faults or loss, a lease that gets no warning makes no orphans" (seed: Int) {
+  var scenario = parse(odd_scenario(seed))
+  scenario.actions.retain(((_, action)) => action is :submit(_))
+  scenario.conditions.loss = 0
+  scenario.timing.lease = scenario.renewal_time() + 1ms
+  expect run(scenario).when(event => event is :orphaned(_, _)) == ""
 }
 
 test "with no faults or loss, no call is taken for an orphan" (seed: Int) {
