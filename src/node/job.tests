@@ -1,4 +1,4 @@
-import ./context { Timing }
+import ./custody { Custody }
 import ./protocol { Restarts }
 import ./samples { call_id, catalog, task }
 
@@ -32,4 +32,16 @@ test "a job times out at its deadline" {
   var attempt = new_attempt()
   expect attempt.effects_at(999ms).events.is_empty()
   expect attempt.effects_at(1s).events == [:job(1, :answered(:timed_out))]
+}
+
+test "a result that arrives exactly at the job's deadline is late" {
+  var attempt = new_attempt(), out = Outbox {}
+  [(_, :request(request))] = attempt.effects_at(950ms).messages else panic("it sends a request")
+  reply = Custody(request).publish(call_id("disk"), :value(7), Restarts(), 990ms)
+    else panic("the child may publish")
+
+  (now, outcome) = each((999ms, Outcome.value(7)), (1s, Outcome.timed_out))
+  attempt.on_reply(reply, now, edit out)
+  expect out.events.is_empty() == (outcome == :timed_out)
+  expect attempt.effects_at(now).events == [:job(1, :answered(outcome))]
 }

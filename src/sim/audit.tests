@@ -1,5 +1,6 @@
 // Checks the rules in NOTES.md against whole runs, as an observer who can see every node at once.
 // It reads only the trace and the scenario, and asks none of the code that decides custody.
+import /src/node/context { Timing }
 import /src/node/effects { CallEvent }
 import /src/node/job { Job }
 import /src/node/protocol { CallId, Link, NodeName, Outcome, Request, Task, Time }
@@ -12,9 +13,10 @@ data Seen {
   task: Task,
   deadline: Time,
   link: Link? = none,
-  parents: List<CallId> = [],  // All that it has had.
+  links: List<Link> = [],  // All that it has had. An attempt has none.
   published_to: List<CallId> = [],
   orphaned_at: Time? = none,
+  finished_at: Time? = none,
   ended_at: Time? = none,
 }
 
@@ -25,6 +27,7 @@ type Observer {
   open_jobs: Map<Int, CallId> = Map(),  // The latest attempt of each job that has no answer yet.
   answered: Set<Int> = Set(),
   down: Set<NodeName> = Set(),
+  collected_at: Map<Link, Time> = Map(),
 }
 
 pub fn audit(scenario: Scenario, log: Trace) {
@@ -33,25 +36,28 @@ pub fn audit(scenario: Scenario, log: Trace) {
 
   for _, attempt in observer.open_jobs { expect observer.down.has(attempt.node) }
   for _, call in observer.seen { expect call.ended_at is not none }
-
-  timing = scenario.timing
-  for (now, entry) in log.entries {
-    :event(:call(id, event)) = entry else continue
-    if event is :published(_) { expect now < observer.wanted_until(id) + timing.lease }
-    if event is :ended(_) {
-      expect now <= observer.wanted_until(id) + timing.lease + timing.grace
-    }
-  }
 }
 
-// The last time at which a chain of live parents led from the call up to a job.
-fn Observer.wanted_until(self, id: CallId) -> Time {
-  times = @seen[id].parents.map(parent => {
-    ended_at = @seen[parent].ended_at else panic("the run is over")
-    if @seen[parent].parents.is_empty() { ended_at } else { min(ended_at, @wanted_until(parent)) }
+// The last time so far at which a chain of waiting parents led from the call up to a job.
+fn Observer.wanted_until(self, id: CallId, now: Time) -> Time {
+  times = @seen[id].links.map(link => {
+    parent = @seen[link.parent]
+    waited_until = @collected_at.get(link) else parent.finished_at else parent.ended_at else now
+    min(waited_until, @wanted_until(link.parent, now))
   })
 
-  times.max() else panic("every call has a parent")
+  times.max() else now
+}
+
+// A call that nobody is waiting for is an orphan within a lease, and ends within a grace period.
+fn Observer.expect_stopping(self, id: CallId, now: Time) {
+  Timing { lease, grace, .. } = @scenario.timing
+  lease_end = @wanted_until(id, now) + lease
+  if @seen[id].orphaned_at is some(since) {
+    expect since <= lease_end and now <= since + grace
+  } else {
+    expect now <= lease_end
+  }
 }
 
 fn Observer.watch(edit self, now: Time, entry: Entry) {
@@ -90,11 +96,12 @@ fn Observer.watch_answer(edit self, now: Time, number: Int, outcome: Outcome) {
 fn Observer.watch_call(edit self, now: Time, id: CallId, event: CallEvent) {
   if event is not (:started(_) | :collected(_)) {
     expect @is_alive(id) and now <= @seen[id].deadline
+    @expect_stopping(id, now)
   }
 
   match event {
     :started(request) => {
-      expect not @seen.has(id)
+      expect not @seen.has(id) and @scenario.catalog[request.task.work].hosts.has(id.node)
       @seen[id] = Seen { task: request.task, deadline: request.deadline }
       @attach(id, request)
     }
@@ -107,19 +114,29 @@ fn Observer.watch_call(edit self, now: Time, id: CallId, event: CallEvent) {
       expect request.task.work == call.task.work and request.task.arguments == call.task.arguments
       expect call.orphaned_at is some(since) and now < since + @scenario.timing.grace
       expect call.link is some(link) and (link == request.link or not @is_alive(link.parent))
+
+      // Its descendants are about to be wanted again, which would hide one that's overdue.
+      for other, seen in @seen {
+        if seen.link is not none and @is_alive(other) { @expect_stopping(other, now) }
+      }
+
       @attach(id, request)
     }
     :extended(deadline) => @set_deadline(id, deadline)
     :published(parent) => {
       expect @seen[id].orphaned_at is none and @seen[id].link?.parent == parent
+      expect now < @wanted_until(id, now) + @scenario.timing.lease
       @seen[id].published_to.push(parent)
     }
     :collected(parent) => {
       expect @seen[id].published_to.has(parent) and @seen[id].link?.parent == parent
       expect @is_alive(parent) and @seen[parent].orphaned_at is none
+      expect now < @seen[parent].deadline
+      expect @seen[id].link is some(link) and @collected_at.put(link, now) is none
     }
+    :finished(_) => @seen[id].finished_at = now
     :ended(_) => @seen[id].ended_at = now
-    :computing(_) | :finished(_) => {}
+    :computing(_) => {}
   }
 }
 
@@ -130,7 +147,7 @@ fn Observer.attach(edit self, id: CallId, request: Request) {
 
   edit call = @seen[id]
   call.link = request.link
-  call.parents.push_unique(request.link.parent)
+  call.links.push_unique(request.link)
   call.orphaned_at = none
   @set_deadline(id, request.deadline)
 }
