@@ -17,7 +17,9 @@
 4. An orphan can't publish a result unless it has been adopted.
 5. Work that nobody is waiting for stops within a lease and a grace period, down to the last
    descendant, whatever the network does.
-6. A job is answered at most once, and crashes and adoptions never change its result.
+6. A job is answered at most once. Crashes, splits and adoptions may delay its result or leave it with
+   none, but never change it, except through `$now`: a call that's made later, or made again, passes a
+   later time, and that's different work.
 7. The report counts every millisecond of work once, as useful or as wasted.
 
 ## Other rules

@@ -32,6 +32,23 @@ test "the examples save and waste what their comments say" with scenarios {
   })
 }
 
+// Returns the result of the scenario's first job.
+fn first_result(scenario: Str) -> Text {
+  output = run_command("run -", input: scenario).stdout
+  line = output.lines().first_where(each => each.starts_with("Job 1")) else panic("no such job")
+  line.cut_text("with result ").1 else panic("the job has no result")
+}
+
+test "a crash changes a result only through $now" with scenarios {
+  crashing = middle_example.utf8_lossy()
+  calm = crashing.cut_text("at 200ms crash").0
+  with_tool(() => {
+    expect first_result(crashing) == "659cf095" and first_result(calm) == "3a6f8e7d"
+    expect first_result(crashing.replace("$now", "noon"))
+      == first_result(calm.replace("$now", "noon"))
+  })
+}
+
 test "options replace the scenario's grace period and seed" with scenarios {
   with_tool(() => {
     expect total("restart --grace 0s", "saved by adoption") == "0ms"

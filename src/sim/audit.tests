@@ -4,7 +4,7 @@ import /src/node/context { Timing }
 import /src/node/effects { CallEvent }
 import /src/node/job { Job }
 import /src/node/protocol { CallId, Link, NodeName, Outcome, Request, Task, Time }
-import /src/node/work { Catalog, result_of }
+import ./replay { replay }
 import ./scenario { Scenario }
 import ./simulation { Entry, Trace }
 
@@ -36,6 +36,7 @@ pub fn audit(scenario: Scenario, log: Trace) {
 
   for _, attempt in observer.open_jobs { expect observer.down.has(attempt.node) }
   for _, call in observer.seen { expect call.ended_at is not none }
+  _ = replay(scenario.catalog, log)
 }
 
 // The last time so far at which a chain of waiting parents led from the call up to a job.
@@ -87,10 +88,7 @@ fn Observer.watch_answer(edit self, now: Time, number: Int, outcome: Outcome) {
   expect @answered.add(number)
   attempt = @open_jobs.swap_remove(number) else panic("an answer comes from an attempt")
   @seen[attempt].ended_at = now
-
-  :value(value) = outcome else return
-  expect now < @jobs[number].deadline
-  if evaluate(@scenario.catalog, @jobs[number].task) is some(expected) { expect value == expected }
+  if outcome is :value(_) { expect now < @jobs[number].deadline }
 }
 
 fn Observer.watch_call(edit self, now: Time, id: CallId, event: CallEvent) {
@@ -156,16 +154,4 @@ fn Observer.set_deadline(edit self, id: CallId, deadline: Time) {
   @seen[id].deadline = deadline
   expect @seen[id].link is some(link) and deadline <= @seen[link.parent].deadline
   expect @seen.all((_, child) => child.link?.parent != id or child.deadline <= deadline)
-}
-
-// A task's result on one machine that never fails, or none if it depends on the time.
-fn evaluate(catalog: Catalog, task: Task) -> u32? {
-  var results = List<u32>()
-  for step in catalog[task.work].steps {
-    :call(invocation) = step else continue
-    if invocation.arguments.has(:now) { return none }
-    results.push(try evaluate(catalog, invocation.task(task, 0s)))
-  }
-
-  result_of(task, results)
 }

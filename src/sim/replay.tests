@@ -1,0 +1,205 @@
+// Works out what each call should have done, from its steps and from what befell it in a run: when
+// it started, was orphaned, was adopted, got results and stopped. It calls none of the program's
+// code, so a slip in how a call computes, fills in arguments or makes its result shows up here.
+import /src/node/effects { CallEvent }
+import /src/node/protocol { CallId, Link, Outcome, Request, Task, Time }
+import /src/node/work { Catalog, Invocation, Step }
+import ./simulation { Trace }
+
+const end_of_time = 1_000_000h
+
+pub data Life {
+  task: Task,
+  started_at: Time,
+  stopped_at: Time = end_of_time,  // When it finished, or ended unfinished.
+  outcome: Outcome? = none,
+  link: Link,
+  orphaned_at: List<Time> = [],
+  adopted_at: List<Time> = [],
+  computed_at: List<Time> = [],
+  collected: Map<Int, (Time, CallId)> = Map(),  // By slot.
+  // The rest is worked out.
+  busy: List<(Time, Time)> = [],
+  // By slot, with the times at which it may have been.
+  called: List<(Invocation, List<Time>)> = [],
+}
+
+pub data Replay {
+  calls: Map<CallId, Life> = Map(),
+  roots: List<CallId> = [],  // The call that gave each finished job its result.
+}
+
+pub fn replay(catalog: Catalog, log: Trace) -> Replay {
+  var run = Replay {}, requests = List<Request>()
+  var job_tasks = Map<Int, Task>(), attempts = Map<CallId, Int>(), job_inputs = Map<Int, CallId>()
+  for (now, entry) in log.entries {
+    match entry {
+      :submitted(_, job) => job_tasks[job.number] = job.task
+      :event(:job(number, :attempted(id))) => attempts[id] = number
+      :event(:job(number, :answered(:value(value)))) => {
+        root = job_inputs[number]
+        expect run.calls[root].outcome == :value(value)
+        if result_without_faults(catalog, job_tasks[number]) is some(plain) {
+          expect value == plain
+        }
+
+        run.roots.push(root)
+      }
+      :event(:call(id, :collected(parent))) if attempts.has(parent) =>
+        job_inputs[attempts[parent]] = id
+      :event(:call(id, event)) => {
+        if event is :started(request) | :adopted(request) { requests.push(request) }
+        run.note(now, id, event)
+      }
+      :event(:job(_, :answered(:timed_out))) | :fault(_) => {}
+    }
+  }
+
+  for id in run.calls.keys() {
+    edit life = run.calls[id]
+    life.follow(catalog[life.task.work].steps)
+  }
+
+  for _, life in run.calls { run.check_outcome(life) }
+  for Request { link, task, .. } in requests {
+    if attempts.get(link.parent) is some(number) {
+      expect task == job_tasks[number]
+    } else {
+      parent = run.calls[link.parent]
+      (invocation, times) = parent.called[link.slot]
+      expect times.any(time => task == fill_in(invocation, parent.task, time))
+    }
+  }
+
+  run
+}
+
+fn Replay.note(edit self, now: Time, id: CallId, event: CallEvent) {
+  if event is :started(request) {
+    @calls[id] = Life { task: request.task, started_at: now, link: request.link }
+  }
+
+  if event is :collected(parent) {
+    slot = @calls[id].link.slot
+    @calls[parent].collected[slot] = (now, id)
+  }
+
+  edit life = @calls[id]
+  match event {
+    :computing(_) => life.computed_at.push(now)
+    :orphaned(_, _) => life.orphaned_at.push(now)
+    :adopted(request) => {
+      life.adopted_at.push(now)
+      life.link = request.link
+    }
+    :finished(outcome) => {
+      life.outcome = outcome
+      life.stopped_at = now
+    }
+    :ended(_) => life.stopped_at = min(life.stopped_at, now)
+    :started(_) | :extended(_) | :published(_) | :collected(_) => {}
+  }
+}
+
+// `times` has when the next step begins. It has more than one only after a tie, which the trace's
+// next `computing` event settles.
+fn Life.follow(edit self, steps: List<Step>) {
+  var times: List<Time> = [@started_at]
+  for step in steps + [:wait] {
+    match step {
+      :compute(duration) => if @computed_at.get(@busy.size) is some(start) {
+        expect times.has(start) and start <= @stopped_at
+        @busy.push((start, min(start + duration, @stopped_at)))
+        times = [start + duration]
+      } else {
+        expect times.any(time => time >= @stopped_at)
+        times = [end_of_time]
+      }
+      :call(invocation) => {
+        times = times.flat_map(time => @may_call_at(time))
+        @called.push((invocation, times))
+      }
+      :wait => for slot in 0..@called.size {
+        times = times.map(time => max(time, @collected.get(slot)?.0 else end_of_time))
+      }
+    }
+  }
+
+  expect @computed_at.size == @busy.size
+  if @outcome is some(:value(_)) {
+    expect times.has(@stopped_at)
+  } else {
+    expect times.any(time => time >= @stopped_at)
+  }
+}
+
+// An orphan starts no calls until it's adopted. If it was orphaned at the very moment that it came
+// to the step, either may have been first.
+fn Life.may_call_at(self, ready: Time) -> List<Time> {
+  for index, since in @orphaned_at {
+    until = @adopted_at.get(index) else end_of_time
+    if since < ready < until { return [until] }
+    if since == ready < until { return [ready, until] }
+  }
+
+  [ready]
+}
+
+fn Replay.check_outcome(self, life: Life) {
+  var values = List<u32>(), has_cause_to_fail = false
+  for slot, (invocation, times) in life.called {
+    cutoffs = times.map(time => time + (invocation.timeout else end_of_time))
+    if life.collected.get(slot) is some((time, child)) {
+      expect cutoffs.any(cutoff => time < cutoff)
+      if @calls[child].outcome is some(:value(value)) {
+        values.push(value)
+      } else {
+        expect life.outcome == :timed_out and life.stopped_at == time
+        has_cause_to_fail = true
+      }
+    } else {
+      expect cutoffs.any(cutoff => life.stopped_at <= cutoff)
+      if cutoffs.has(life.stopped_at) { has_cause_to_fail = true }
+    }
+  }
+
+  match life.outcome {
+    some(:value(value)) =>
+      expect values.size == life.called.size and value == digest(life.task, values)
+    some(:timed_out) => expect has_cause_to_fail
+    none => {}
+  }
+}
+
+// A task's result on one machine that never fails, or none if it depends on the time.
+fn result_without_faults(catalog: Catalog, task: Task) -> u32? {
+  var values = List<u32>()
+  for step in catalog[task.work].steps {
+    :call(invocation) = step else continue
+    if invocation.arguments.has(:now) { return none }
+    values.push(try result_without_faults(catalog, fill_in(invocation, task, 0s)))
+  }
+
+  digest(task, values)
+}
+
+fn fill_in(invocation: Invocation, caller: Task, time: Time) -> Task {
+  var task = Task { work: invocation.work }
+  for argument in invocation.arguments {
+    match argument {
+      :literal(word) => task.arguments.push(word)
+      :parameter(position) => task.arguments.push(caller.arguments[position])
+      :now => task.arguments.push("{time / 1ms}ms")
+    }
+  }
+
+  task
+}
+
+// FNV-1a of the task as the report prints it, followed by its children's results in order.
+fn digest(task: Task, values: [u32]) -> u32 {
+  var bytes = concat([task.work, "(", task.arguments.join(", "), ")"]), hash: u32 = 0x811c_9dc5
+  for value in values { bytes.put_be32(value) }
+  for byte in bytes { hash = (hash ^ u32(byte)) *% 0x0100_0193 }
+  hash
+}
