@@ -57,6 +57,15 @@ test "a child that times out makes its sibling unwanted" {
   expect work_ms_with(accounts, :late) == 5 and work_ms_with(accounts, :unwanted) == 5
 }
 
+test "an orphan that its parent releases counts as canceled, and not as unwanted" {
+  // scan is cut off, and is orphaned at 175ms. Its parent fails at 180ms.
+  accounts = accounts_of(
+    "work both on api; call scan; call slow within 180ms; work slow on api; compute 1s; "
+      + "at 0ms job web both within 2s; at 90ms split db; at 179ms heal"
+  )
+  expect work_ms_with(accounts, :canceled) == 180 and work_ms_with(accounts, :unwanted) == 0
+}
+
 test "a call that two jobs collected is counted once" {
   // The split swallows the first job's release, so the finished call is there for the second.
   scenario = parse("""

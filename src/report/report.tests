@@ -1,4 +1,8 @@
+import /src/node/protocol { CallId, Time }
+import /src/sim/generate { Shape, generate }
+import /src/sim/odd_scenarios { odd_scenario }
 import /src/sim/parse { parse }
+import /src/sim/replay { Life, Replay, replay }
 import /src/sim/simulation
 
 fn report_of(lines: Str) -> Text {
@@ -53,4 +57,76 @@ test "a job without a result says why" {
     .contains("unanswered because its node was down")
   expect report_of("at 0ms job web scan within 1s; at 1ms crash web")
     .contains("unanswered because its node never came back")
+}
+
+// Each millisecond in which the call computed.
+fn milliseconds(life: Life) -> List<Int> {
+  var all = List<Int>()
+  for (start, end) in life.busy {
+    for ms in start.ms()..end.ms() { all.push(ms) }
+  }
+
+  all
+}
+
+// Goes down from a job's result, giving each useful call the milliseconds that an adoption saved.
+fn mark_useful(run: Replay, id: CallId, above: List<Time>, edit useful: Map<CallId, Set<Int>>) {
+  life = run.calls[id]
+  adoptions = above + life.adopted_at
+  saved = milliseconds(life).filter(ms => adoptions.any(time => ms < time.ms()))
+  useful.get_or_insert(id, Set()).extend(saved)
+  for _, (_, child) in life.collected { mark_useful(run, child, adoptions, edit useful) }
+}
+
+fn printed_ms(report: Str, label: Str) -> Int {
+  row = report.lines().last_where(line => line.trim().starts_with(label))
+    else panic("no such total")
+  figure = row.trim().trim_prefix(label).trim().trim_suffix("ms").replace(",", "")
+  figure.to_int() else panic("a total is a number")
+}
+
+// Counts the run's work a millisecond at a time, and expects the report to print just that.
+fn check_figures(text: Str) {
+  scenario = parse(text)
+  log = simulation.run(scenario)
+  report = full_report(log)
+  run = replay(scenario.catalog, log)
+  var useful = Map<CallId, Set<Int>>(), useful_ms = 0, saved_ms = 0, wasted_ms = 0
+  for root in run.roots { mark_useful(run, root, [], edit useful) }
+
+  for id, life in run.calls {
+    ms = milliseconds(life).size
+    heading = "─ {id} {life.task}: {ms}ms"
+    if useful.get(id) is some(saved) {
+      useful_ms += ms
+      saved_ms += saved.size
+      note = if saved.is_empty() { "" } else { ", {saved.size}ms of it saved" }
+      expect report.count("{heading} useful{note}\n") == 1
+    } else {
+      wasted_ms += ms
+      expect report.count("{heading} wasted, ") == 1
+    }
+  }
+
+  expect report.count("ms useful") + report.count("ms wasted") == run.calls.size
+  expect report.ends_with(totals_report(log))
+  expect printed_ms(report, "Work") == useful_ms + wasted_ms
+  expect printed_ms(report, "useful") == useful_ms
+  expect printed_ms(report, "saved by adoption") == saved_ms
+  expect printed_ms(report, "wasted") == wasted_ms
+  causes = ["lost in a crash", "canceled as an orphan", "timed out", "no longer wanted"]
+  expect causes.sum(cause => printed_ms(report, cause)) == wasted_ms
+}
+
+test "the report counts each millisecond once, in generated scenarios" (seed: Int) {
+  check_figures(generate(Shape { seed, nodes: 3, jobs: 4, faults: 5 }))
+}
+
+test "the report counts each millisecond once, in odd scenarios" (seed: Int) {
+  check_figures(odd_scenario(seed))
+}
+
+test "the report counts each millisecond once, in the first odd scenarios" {
+  set_time_limit(120s)
+  for seed in 0..500 { check_figures(odd_scenario(seed)) }
 }
