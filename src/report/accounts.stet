@@ -15,8 +15,18 @@ pub table Fate | label: Str {
 pub data Account { fate: Fate, work_ms: Int, saved_ms: Int = 0 }
 
 pub fn settle(history: History) -> Map<CallId, Account> {
+  // Each call has one account, which holds all its work, and nothing else has one.
+  claim every id, call in history.calls { result.get(id)?.work_ms == call.work_ms() }
+  claim every id, account in result {
+    history.calls.has(id) and (account.fate == :useful or account.saved_ms == 0)
+  }
+
   var accounts = Map<CallId, Account>()
   for id, adopted_at in useful_calls(history) {
+    invariant every settled, account in accounts {
+      history.calls.get(settled) is some(record) and account.work_ms == record.work_ms()
+    }
+
     call = history.calls[id]
     accounts[id] = Account {
       fate: :useful,
@@ -26,6 +36,12 @@ pub fn settle(history: History) -> Map<CallId, Account> {
   }
 
   for id, call in history.calls {
+    invariant every settled, account in accounts {
+      history.calls.get(settled) is some(record) and account.work_ms == record.work_ms()
+    }
+
+    invariant every other, _ in history.calls { _rest.has(other) or accounts.has(other) }
+
     if accounts.has(id) { continue }
     accounts[id] = Account { fate: cause_of_waste(history, id), work_ms: call.work_ms() }
   }
@@ -93,6 +109,10 @@ pub data Totals { done_ms: Int, useful_ms: Int, saved_ms: Int, wasted_ms: Int }
 pub fn Totals.of(accounts: [Account]) -> Totals {
   // The kinds of waste leave nothing out, and count nothing twice.
   claim result.done_ms == result.useful_ms + result.wasted_ms
+  claim result.done_ms == accounts.sum(account => account.work_ms)
+  claim result.useful_ms
+    == accounts.sum(account => if account.fate == :useful { account.work_ms } else { 0 })
+  claim result.saved_ms == accounts.sum(account => account.saved_ms)
 
   Totals {
     done_ms: accounts.sum(account => account.work_ms),
