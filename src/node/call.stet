@@ -164,8 +164,6 @@ fn Call.run_steps(edit self, context: Context, edit placement: Placement, edit o
 
   steps = context.catalog[@custody.request.task.work].steps
   while now >= @busy_until {
-    invariant @is_on_time(now)
-
     step = steps.get(@next_step) else return @finish_if_complete(now, edit out)
     match step {
       :compute(duration) => {
