@@ -30,6 +30,7 @@
   offers before it starts anything. A request that reaches a matching orphan adopts it, offer or not.
 - A result that arrives exactly at the deadline is late. A child that times out fails its parent,
   and so its job, and its siblings are canceled. An orphan that has failed is canceled at once.
+- A child that's called `within 0ms` never starts, and fails its parent at once.
 - A job that's given to a node that's down is dropped, and reported as unanswered.
 - Jobs are numbered in order of time. Lines with the same time happen in the file's order, before any
   message or alarm at that time.

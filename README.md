@@ -63,22 +63,55 @@ The lease should be longer than a heartbeat plus the time to pass a message down
 The program warns if it isn't. A scenario and a seed always give the same report.
 
 ## What's proved, and what's tested
-These are proved of each call, by what its own node knows:
+Each proof is about one step of one node, by what that node knows, and says nothing of a step that
+panics.
+
+**Proved of a call:**
 - Its one parent changes only by adoption, and only to a later restart of the old parent's node.
 - It's adopted only while it's an orphan in its grace period, and for identical work and arguments.
   Nothing but adoption makes it stop being an orphan.
-- A request for a child never has a later deadline or lease than the call's own, and the call's
-  deadline never moves earlier.
-- An orphan can't make a reply, and a reply is addressed to the current parent.
+- Its deadline and lease come only from a request, and its deadline never moves earlier. A request
+  for a child carries its ancestry, and never has a later deadline or lease than the call's own.
+- An orphan sends no reply and no request. A reply goes to the current parent.
+- When it's woken, it becomes an orphan if its lease has run out, and ends if its grace period or
+  deadline is over. Otherwise it asks to be woken by then. So if it's woken on time and gets no more
+  requests, it outlasts its lease by at most a grace period.
+- When it ends, other than in a crash, it sends a release to each child that it was waiting for.
 
-It's also proved that the report's useful and wasted totals add up to all the work in its accounts.
+**Proved of a job:** its request is for its own task, within its own deadline, and has a lease that
+ends one lease from now. In the step in which it's answered or times out, it sends nothing.
 
-The rest is only tested. An observer that sees every node checks random runs with crashes, splits and
-lost, late and duplicated messages. It checks that the rules above hold across nodes, that abandoned
-calls stop within a lease and a grace period, and that a job is answered at most once, with the result
-that it has without faults (unless that depends on `$now`). Finishing times on a perfect network and
-the total of useful work are compared with plain models. Finding an orphan to adopt, the saved total,
-the causes of waste, the parser and the report's text are tested by examples.
+**Proved of a node:**
+- Every running call has an alarm that's no later than its deadline, or the end of its lease or, for
+  an orphan, its grace period.
+- No two calls hold the same place under a parent. A request is passed only to the call in its place
+  or to an orphan that it may adopt, and a reply only to the parent that it names. A release ends the
+  call that's in its place now, and no other.
+- The search that follows news of a restart misses no orphan.
+
+That a node acts on each message and each piece of news at all is only tested.
+
+**Proved of the accounts:** each call in the run's history has one account, which holds all its work,
+and only useful work counts as saved. The totals are the sums of the accounts, and useful and wasted
+work add up to all of it. Reading the history from the run, deciding what was useful or saved, and
+printing the figures are only tested.
+
+**Only tested:** all that involves several nodes or the simulation, including that alarms ring on
+time and that a whole tree stops. Random runs come from `generate`, and from a writer of odd scenarios
+that has nodes that stay down, splits that pile up and never heal, any number of hosts, up to three
+arguments, other heartbeats and leases, and times of zero. They have at most six nodes and six jobs.
+- An observer that sees every node checks that the rules above hold across nodes, that a call which
+  nobody is waiting for is an orphan within a lease and stops within a grace period more, and that a
+  job is answered at most once.
+- A model that calls none of the nodes' code follows each call's steps, and checks its timing,
+  timeouts, arguments and result. A job's result is the one that it has without faults, unless that
+  depends on `$now`, which is checked to be the time of the call.
+- Each call's useful, saved or wasted milliseconds in the report, and their totals, are compared with
+  a count from that model. Finishing times on a perfect network are compared with another.
+- With no faults or loss, a lease that gets no warning makes no orphans.
+
+Finding an orphan to adopt, the causes of waste, the parser and the rest of the report's text are
+tested by examples.
 
 ## The code
 src/node has the rules, which use no clock or network of their own. Start with custody.stet. src/sim
