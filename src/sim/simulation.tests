@@ -172,6 +172,44 @@ test "an orphan with different arguments isn't adopted" {
   expect log.when(event => event is :ended(:unadopted)) == "db2.0#1 822, db1.0#1 822"
 }
 
+test "an offer that was repeated as its orphan was adopted doesn't hide another orphan" {
+  log = run(parse("""
+    nodes web db1 db2
+    work report on web
+      call scan within 1s
+      compute 10ms
+      call scan within 1s
+    work scan on db1 db2
+      compute 500ms
+    at 0ms job web report within 3s
+    at 400ms crash web
+    at 410ms restart web
+    """))
+
+  expect log.when(event => event is :adopted(_)) == "db2.0#1 437, db1.0#1 447"
+  expect log.answers() == "done 514"
+}
+
+test "an offer from a node that has restarted since doesn't hide another orphan" {
+  log = run(parse("""
+    nodes web db1 db2
+    work report on web
+      compute 100ms
+      call scan
+      compute 400ms
+      call scan
+    work scan on db1 db2
+      compute 1s
+    at 0ms job web report within 5s
+    at 600ms crash web
+    at 610ms restart web
+    at 650ms crash db1
+    at 660ms restart db1
+    """))
+
+  expect log.when(event => event is :adopted(_)) == "db2.0#1 737"
+}
+
 // The rough network's messages often overtake each other, and sometimes outlast a lease.
 table Weather | conditions: Conditions {
   instant     | Conditions { min_latency: 0ms, max_latency: 0ms }
