@@ -28,6 +28,8 @@
   doesn't fail over to another.
 - Without an offer, a caller takes a work's hosts in turn. A restarted node waits one heartbeat for
   offers before it starts anything. A request that reaches a matching orphan adopts it, offer or not.
+- A caller ignores an offer once it knows that the orphan's node has restarted. An orphan that has
+  already drawn a call draws another only if it offers itself again, and no other offer fits.
 - A result that arrives exactly at the deadline is late. A child that times out fails its parent,
   and so its job, and its siblings are canceled. An orphan that has failed is canceled at once.
 - A child that's called `within 0ms` never starts, and fails its parent at once.

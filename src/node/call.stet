@@ -194,7 +194,7 @@ fn Call.start_child(
   cutoff = invocation.timeout.map(timeout => now + timeout)
   hosts = context.catalog[task.work].hosts
   deadline = child_deadline(@deadline(), cutoff)
-  host = placement.choose(task, deadline, hosts, now)
+  host = placement.choose(task, deadline, hosts, context.restarts, now)
   @children.push(Child(@children.size, host, task, cutoff))
   @next_heartbeat = now
   deadline

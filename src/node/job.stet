@@ -87,5 +87,6 @@ fn Attempt.send_request(edit self, context: Context, edit placement: Placement, 
 
 fn Attempt.new_child(self, context: Context, edit placement: Placement) -> Child {
   hosts = context.catalog[@job.task.work].hosts
-  Child(0, placement.choose(@job.task, @job.deadline, hosts, context.now), @job.task, none)
+  host = placement.choose(@job.task, @job.deadline, hosts, context.restarts, context.now)
+  Child(0, host, @job.task, none)
 }

@@ -1,16 +1,24 @@
 // Chooses the node that a new child is sent to.
-import ./protocol { CallId, NodeName, Offer, Task, Time }
+import ./protocol { CallId, NodeName, Offer, Restarts, Task, Time }
 import ./work { Hosts }
 
+type Offers = Map<Task, Map<CallId, Offer>>
+
 pub type Placement {
-  offers: Map<Task, Map<CallId, Offer>>,
+  offers: Offers,
+  taken: Set<CallId>,  // The orphans whose offers have drawn a call.
+  // Their later offers. Most crossed the request that adopted them, so these are a last resort.
+  repeats: Offers,
   turns: Map<Text, Size>,  // For each kind of work, the position of the host that's next.
 }
 
-pub fn Placement.new() -> Placement { Placement { offers: Map(), turns: Map() } }
+pub fn Placement.new() -> Placement {
+  Placement { offers: Map(), taken: Set(), repeats: Map(), turns: Map() }
+}
 
 pub fn Placement.add_offer(edit self, offer: Offer) {
-  @offers.get_or_insert(offer.task, Map())[offer.orphan] = offer
+  edit offers = if @taken.has(offer.orphan) { @repeats } else { @offers }
+  offers.get_or_insert(offer.task, Map())[offer.orphan] = offer
 }
 
 // Prefers a node that has offered an orphan for the task, and otherwise takes the hosts in turn.
@@ -20,18 +28,29 @@ pub fn Placement.choose(
   task: Task,
   deadline: Time,
   hosts: Hosts,
+  restarts: Restarts,
   now: Time,
 ) -> NodeName {
-  if @take_offer(task, deadline, now) is some(orphan) { return orphan.node }
+  while @take_offer(task, deadline, now) is some(orphan) {
+    if not restarts.has_killed(orphan) { return orphan.node }
+  }
 
   turn = @turns.get(task.work) else 0
   @turns[task.work] = (turn + 1) % hosts.size
   hosts[turn]
 }
 
-// The latest deadline that fits is taken, which leaves the others for more urgent callers.
 fn Placement.take_offer(edit self, task: Task, deadline: Time, now: Time) -> CallId? {
-  edit offers = @offers.get(task) else return none
+  orphan = take_best(edit @offers, task, deadline, now)
+    else take_best(edit @repeats, task, deadline, now)
+    else return none
+  @taken.add(orphan)
+  orphan
+}
+
+// The latest deadline that fits is taken, which leaves the others for more urgent callers.
+fn take_best(edit by_task: Offers, task: Task, deadline: Time, now: Time) -> CallId? {
+  edit offers = by_task.get(task) else return none
   offers.retain((_, offer) => now < min(offer.grace_end, offer.deadline))
   var best: Offer? = none
   for _, offer in offers {
