@@ -85,6 +85,26 @@ test "a call that two jobs collected is counted once" {
   expect settle(history).values() == [Account { fate: :useful, work_ms: 50, saved_ms: 50 }]
 }
 
+test "an adoption saves nothing if the job had its result already, and the adopter gets none" {
+  // As above, but web crashes for good while the result is on its way to the second job.
+  scenario = parse("""
+    nodes web db
+    work scan on db
+      compute 50ms
+    at 0ms job web scan within 1s
+    at 55ms split web
+    at 55ms crash web
+    at 60ms heal
+    at 60ms restart web
+    at 60ms job web scan within 1s
+    at 88ms crash web
+    """)
+
+  history = History.of(simulation.run(scenario))
+  expect history.jobs[1].answer is some((_, :value(_))) and history.jobs[2].answer is none
+  expect settle(history).values() == [Account { fate: :useful, work_ms: 50, saved_ms: 0 }]
+}
+
 fn cost_ms(catalog: Catalog, work: Str) -> Int {
   catalog[work].steps.sum(step => match step {
     :compute(duration) => duration.ms()
