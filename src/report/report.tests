@@ -70,12 +70,19 @@ fn milliseconds(life: Life) -> List<Int> {
 }
 
 // Goes down from a job's result, giving each useful call the milliseconds that an adoption saved.
-fn mark_useful(run: Replay, id: CallId, above: List<Time>, edit useful: Map<CallId, Set<Int>>) {
+// One that came after the result had been collected played no part in it.
+fn mark_useful(
+  run: Replay,
+  parent: CallId,
+  id: CallId,
+  above: List<Time>,
+  edit useful: Map<CallId, Set<Int>>,
+) {
   life = run.calls[id]
-  adoptions = above + life.adopted_at
+  adoptions = above + life.adopted_before[parent]
   saved = milliseconds(life).filter(ms => adoptions.any(time => ms < time.ms()))
   useful.get_or_insert(id, Set()).extend(saved)
-  for _, (_, child) in life.collected { mark_useful(run, child, adoptions, edit useful) }
+  for _, (_, child) in life.collected { mark_useful(run, id, child, adoptions, edit useful) }
 }
 
 fn printed_ms(report: Str, label: Str) -> Int {
@@ -92,7 +99,7 @@ fn check_figures(text: Str) {
   report = full_report(log)
   run = replay(scenario.catalog, log)
   var useful = Map<CallId, Set<Int>>(), useful_ms = 0, saved_ms = 0, wasted_ms = 0
-  for root in run.roots { mark_useful(run, root, [], edit useful) }
+  for attempt, root in run.roots { mark_useful(run, attempt, root, [], edit useful) }
 
   for id, life in run.calls {
     ms = milliseconds(life).size

@@ -18,6 +18,8 @@ pub data Life {
   adopted_at: List<Time> = [],
   computed_at: List<Time> = [],
   collected: Map<Int, (Time, CallId)> = Map(),  // By slot.
+  // For each call or attempt that collected its result, the times that it had been adopted by then.
+  adopted_before: Map<CallId, List<Time>> = Map(),
   // The rest is worked out.
   busy: List<(Time, Time)> = [],
   // By slot, with the times at which it may have been.
@@ -26,28 +28,33 @@ pub data Life {
 
 pub data Replay {
   calls: Map<CallId, Life> = Map(),
-  roots: List<CallId> = [],  // The call that gave each finished job its result.
+  // By attempt, the call that gave each finished job its result.
+  roots: Map<CallId, CallId> = Map(),
 }
 
 pub fn replay(catalog: Catalog, log: Trace) -> Replay {
   var run = Replay {}, requests = List<Request>()
-  var job_tasks = Map<Int, Task>(), attempts = Map<CallId, Int>(), job_inputs = Map<Int, CallId>()
+  var job_tasks = Map<Int, Task>()
+  var attempts = Map<CallId, Int>()
+  var job_inputs = Map<Int, (CallId, CallId)>()
   for (now, entry) in log.entries {
     match entry {
       :submitted(_, job) => job_tasks[job.number] = job.task
       :event(:job(number, :attempted(id))) => attempts[id] = number
       :event(:job(number, :answered(:value(value)))) => {
-        root = job_inputs[number]
+        (attempt, root) = job_inputs[number]
         expect run.calls[root].outcome == :value(value)
         if result_without_faults(catalog, job_tasks[number]) is some(plain) {
           expect value == plain
         }
 
-        run.roots.push(root)
+        run.roots[attempt] = root
       }
-      :event(:call(id, :collected(parent))) if attempts.has(parent) =>
-        job_inputs[attempts[parent]] = id
       :event(:call(id, event)) => {
+        if event is :collected(parent) and attempts.get(parent) is some(number) {
+          job_inputs[number] = (parent, id)
+        }
+
         if event is :started(request) | :adopted(request) { requests.push(request) }
         run.note(now, id, event)
       }
@@ -79,7 +86,7 @@ fn Replay.note(edit self, now: Time, id: CallId, event: CallEvent) {
     @calls[id] = Life { task: request.task, started_at: now, link: request.link }
   }
 
-  if event is :collected(parent) {
+  if event is :collected(parent) and @calls.has(parent) {
     slot = @calls[id].link.slot
     @calls[parent].collected[slot] = (now, id)
   }
@@ -97,7 +104,8 @@ fn Replay.note(edit self, now: Time, id: CallId, event: CallEvent) {
       life.stopped_at = now
     }
     :ended(_) => life.stopped_at = min(life.stopped_at, now)
-    :started(_) | :extended(_) | :published(_) | :collected(_) => {}
+    :collected(parent) => life.adopted_before[parent] = life.adopted_at
+    :started(_) | :extended(_) | :published(_) => {}
   }
 }
 
