@@ -30,7 +30,7 @@ This is part of the first example's:
 
 `web.1#1` names a node, its restart number and a serial number. Work is time spent computing. It's
 *useful* if it went into a job's result, and *wasted* otherwise. *Saved* work is the useful work that
-a call had already done when it, or an ancestor, was last adopted.
+a call had already done when it, or an ancestor, was last adopted on the way to that result.
 
 ## The rules that nodes follow
 - A job is kept on its node's disk, and is attempted again after each restart. A crash loses all calls.

@@ -50,7 +50,7 @@ pub fn settle(history: History) -> Map<CallId, Account> {
 }
 
 // Finds the calls whose values went into a job's result. Each comes with the last time that it or
-// one of its ancestors was adopted, or 0 if none was.
+// one of its ancestors was adopted on the way to that result, or 0 if none was.
 fn useful_calls(history: History) -> Map<CallId, Time> {
   var useful = Map<CallId, Time>(), collectors = List<(CallId, Time)>()
   for _, job in history.jobs {
@@ -59,7 +59,7 @@ fn useful_calls(history: History) -> Map<CallId, Time> {
 
   while collectors.pop() is some((collector, inherited)) {
     for id in history.inputs_of(collector) {
-      adopted_at = max(inherited, last_adoption(history.calls[id]))
+      adopted_at = max(inherited, last_adoption(history.calls[id], collector))
 
       // A call whose release was lost can be adopted and collected again. It still counts once.
       if useful.get(id) is some(known) and known >= adopted_at { continue }
@@ -71,8 +71,12 @@ fn useful_calls(history: History) -> Map<CallId, Time> {
   useful
 }
 
-fn last_adoption(call: CallRecord) -> Time {
-  (time, _) = call.events.last_where(((_, event)) => event is :adopted(_)) else return 0s
+// An adoption that came after the collector had the call's value did nothing for that collector.
+fn last_adoption(call: CallRecord, collector: CallId) -> Time {
+  collection = call.events.find_where(((_, event)) => event == :collected(collector))
+    else panic("a call's inputs are the calls that it collected")
+  (time, _) =
+    call.events[..collection].last_where(((_, event)) => event is :adopted(_)) else return 0s
   time
 }
 
