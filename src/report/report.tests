@@ -50,6 +50,12 @@ test "an adopted call is traced under its new parent" {
     """
 }
 
+test "a result that's repeated after it was collected is only mentioned once" {
+  // It's collected at 240ms, and sent again at 245ms, while the release is on its way.
+  report = report_of("latency 20ms; at 0ms job web scan within 1s")
+  expect report.count("published to web.0#1") == 1
+}
+
 test "a job without a result says why" {
   expect report_of("at 0ms job web scan within 9ms")
     .starts_with("Job 1: scan() on web, timed out at 9ms\n")
