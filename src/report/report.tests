@@ -143,3 +143,26 @@ test "the report counts each millisecond once, in the first odd scenarios" {
   set_time_limit(120s)
   for seed in 0..500 { check_figures(odd_scenario(seed)) }
 }
+
+test "the report mentions a result once, and once more for each adoption that it's sent after" (
+  seed: Int,
+  is_odd: Bool,
+) {
+  text = if is_odd { odd_scenario(seed) } else { generate(Shape { seed, jobs: 4 }) }
+  log = simulation.run(parse(text))
+  var adoptions = Map<CallId, Int>(), mentions = Map<(CallId, Int), Text>()
+  for (time, entry) in log.entries {
+    :event(:call(id, event)) = entry else continue
+    if event is :adopted(_) { adoptions.increment(id) }
+    if event is :published(parent) {
+      _ = mentions.get_or_insert(
+        (id, adoptions.get(id) else 0),
+        "{time.ms()}ms  published to {parent}",
+      )
+    }
+  }
+
+  lines = full_report(log).lines().filter(line => line.contains("published to"))
+  printed = lines.map(line => "{line.replace("│", "").trim()}")
+  expect printed.sorted() == mentions.values().sorted()
+}
