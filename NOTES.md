@@ -39,5 +39,7 @@
 - A message is lost if a split separates its nodes when it's sent or when it arrives. A node's
   messages to itself are instant, and never lost to the network.
 - Work counts as saved when a parent takes its orphan back after a split, as well as after a restart.
+- A call repeats its result until it's released. The report mentions only the first time, and the
+  first after each adoption.
 - Times are whole milliseconds, up to a year. `generate` takes counts up to 50,000,000, which keeps
   its times within that.

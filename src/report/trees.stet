@@ -68,10 +68,19 @@ fn describe_account(account: Account) -> Text {
   "{account.work_ms}ms useful{saved}"
 }
 
-// A result is sent again until it's acknowledged, but is only mentioned once.
+// A result is sent again until it's acknowledged, but is only mentioned again after an adoption.
 fn story(call: CallRecord) -> List<(Time, Text)> {
-  var lines = call.events.filter_map(((time, event)) => (time, try describe_event(event)))
-  lines.dedup_by(((_, text)) => text)
+  var lines = List<(Time, Text)>(), is_result_mentioned = false
+  for (time, event) in call.events {
+    if event is :adopted(_) { is_result_mentioned = false }
+    if event is :published(_) {
+      if is_result_mentioned { continue }
+      is_result_mentioned = true
+    }
+
+    if describe_event(event) is some(text) { lines.push((time, text)) }
+  }
+
   lines
 }
 
