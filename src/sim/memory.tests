@@ -17,3 +17,23 @@ test "one job on a fleet of replicas needs little memory" {
   nodes = node_names(2000)
   expect_small_run("nodes {nodes}\nwork scan on {nodes}\nat 0ms job n0 scan within 1s")
 }
+
+table Part | line: Str {
+  works    | "work scan# on n0"
+  steps    | "compute #ms"
+  calls    | "call lookup key#"
+  jobs     | "at #ms job n# lookup a within 1s"
+  splits   | "at #ms split n#"
+}
+
+test "no part of a scenario is paid for again by each node" {
+  part = each(Part.all)
+  lines = List.filled_by(1000, index => part.line.replace("#", "{index}"))
+  expect_small_run("""
+    nodes {node_names(1000)}
+    at 0ms job n0 lookup a within 1s
+    work lookup $key on n1
+    work report on n0
+    {lines.join("\n")}
+    """)
+}
