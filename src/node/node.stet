@@ -10,14 +10,20 @@ import ./tombstones { Tombstones }
 import ./work { Catalog }
 
 // All that survives a crash.
-pub type Saved { name: NodeName, restart: Int, timing: Timing, catalog: Catalog, jobs: List<Job> }
+pub type Saved {
+  name: NodeName,
+  restart: Int,
+  timing: Timing,
+  catalog: Frozen<Catalog>,
+  jobs: List<Job>,
+}
 
 pub type Node {
   name: NodeName,
   pub readonly restart: Int = 0,
   timing: Timing,
-  catalog: Catalog,
-  ready_at: Time = 0s,  // It starts no work before then.
+  catalog: Frozen<Catalog>,  // All nodes share it, since it may name every one of them.
+  ready_at: Time = 0s,       // It starts no work before then.
   last_serial: Int = 0,
   restarts: Restarts = Restarts(),
   placement: Placement = Placement(),
@@ -42,7 +48,7 @@ pub type Node {
     if (old self).has_every_alarm() { @has_every_alarm() }
   }
 
-pub fn Node.new(take name: NodeName, timing: Timing, take catalog: Catalog) -> Node {
+pub fn Node.new(take name: NodeName, timing: Timing, take catalog: Frozen<Catalog>) -> Node {
   claim result.has_every_alarm()
 
   Node { name, timing, catalog }
@@ -131,7 +137,7 @@ pub fn Node.wake(edit self, id: CallId, now: Time, edit out: Outbox) {
   claim @has_asked_for_alarms(old self, out) and out.has_alarms_of(old out)
   claim if @calls.has(id) { @alarms.get(id) is some(alarm) and now < alarm }
 
-  context = Context { now, timing: @timing, catalog: @catalog, restarts: @restarts }
+  context = Context { now, timing: @timing, catalog: @catalog.value, restarts: @restarts }
   next_alarm = if edit @calls.get(id) is some(call) {
     call.advance(context, edit @placement, edit out)
   } else if edit @attempts.get(id) is some(attempt) {
@@ -271,7 +277,7 @@ fn Node.pass_request(edit self, id: CallId, request: Request, now: Time, edit ou
     @by_link[request.link] = id
   }
 
-  context = Context { now, timing: @timing, catalog: @catalog, restarts: @restarts }
+  context = Context { now, timing: @timing, catalog: @catalog.value, restarts: @restarts }
   call.on_request(request, context, edit out)
   @wake(id, now, edit out)
 }

@@ -1,7 +1,7 @@
 import ./effects { Message }
 import ./samples { call_id, catalog, first_request, summary, task }
 
-fn new_node(name: Str) -> Node { Node(name, Timing {}, catalog()) }
+fn new_node(name: Str) -> Node { Node(name, Timing {}, Frozen.of(catalog())) }
 
 fn Node.hears(edit self, now: Time, sender: Str, message: Message, restart: Int = 0) -> Outbox {
   var out = Outbox {}

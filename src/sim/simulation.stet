@@ -31,9 +31,10 @@ type World {
 }
 
 pub fn run(scenario: Scenario) -> Trace {
+  catalog = Frozen.of(scenario.catalog)
   var world = World {
     names: scenario.nodes,
-    up: Map.of(scenario.nodes, name => (name, Node(name, scenario.timing, scenario.catalog))),
+    up: Map.of(scenario.nodes, name => (name, Node(name, scenario.timing, catalog))),
     network: Network(scenario.conditions, scenario.seed),
   }
 
