@@ -17,6 +17,11 @@ pub type Call {
   next_heartbeat: Time,
 }
   claim every method { @id == old @id }
+  // Custody claims these of its own methods, which says nothing of a call that replaces it whole.
+  claim every method {
+    @custody.request.task == old @custody.request.task
+      and @custody.request.deadline >= old @custody.request.deadline
+  }
   // A call can't give itself more time, or change its own parent.
   claim every method except [on_request] { @custody.request == old @custody.request }
   claim every method except [on_request, advance] { @custody == old @custody }
@@ -40,6 +45,7 @@ pub fn Call.on_request(edit self, request: Request, context: Context, edit out: 
     @custody.request == request and not @custody.is_orphan()
   } else {
     @custody.request.link == old @custody.request.link
+      and @custody.grace_end == old @custody.grace_end
   }
 
   deadline = @deadline()
