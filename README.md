@@ -76,7 +76,7 @@ panics.
 - When it's woken, it becomes an orphan if its lease has run out, and ends if its grace period or
   deadline is over. Otherwise it asks to be woken by then. So if it's woken on time and gets no more
   requests, it outlasts its lease by at most a grace period.
-- When it ends, other than in a crash, it sends a release to each child that it was waiting for.
+- When it fails, or ends other than in a crash, it sends a release to each child that it was waiting for.
 
 **Proved of a job:** its request is for its own task, within its own deadline, and has a lease that
 ends one lease from now. In the step in which it's answered or times out, it sends nothing.

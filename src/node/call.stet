@@ -65,6 +65,7 @@ pub fn Call.on_request(edit self, request: Request, context: Context, edit out: 
 pub fn Call.on_reply(edit self, reply: Reply, now: Time, edit out: Outbox) {
   claim out.has_only_added(old out, (_, message) => @is_own_release(message))
   claim if @custody.is_orphan() { self == old self }
+  claim if @outcome != old @outcome { @has_released_unanswered(out) }
 
   slot = reply.link.slot
   if @custody.is_orphan() or not @is_waiting_for(slot) { return }
@@ -90,6 +91,9 @@ pub fn Call.advance(
     @has_released_children(out)
       and out.has_only_added(old out, (_, message) => @is_own_release(message))
   }
+
+  // A call that fails waits for nothing more, so it has to release its children in that step.
+  claim if @outcome != old @outcome { @has_released_unanswered(out) }
 
   // A grace period begins as soon as there's a cause, and is never begun again.
   claim @custody.grace_end
@@ -162,7 +166,9 @@ spec fn Call.is_on_time(self, now: Time) -> Bool {
 
 // An orphan goes on computing, in the hope of adoption, but starts no new calls.
 fn Call.run_steps(edit self, context: Context, edit placement: Placement, edit out: Outbox) {
+  proved require @outcome is none
   claim @is_on_time(context.now)
+  claim if @outcome is not none { @has_released_unanswered(out) }
   claim out.has_only_added(old out, (_, message) => @is_own_release(message))
 
   now = context.now
@@ -227,6 +233,12 @@ spec fn Call.has_released_children(self, out: Outbox) -> Bool {
   every slot, child in @children {
     not @is_waiting_for(slot)
       or out.messages.has((child.host, :release(Link { parent: @id, slot })))
+  }
+}
+
+spec fn Call.has_released_unanswered(self, out: Outbox) -> Bool {
+  every slot, child in @children {
+    child.result is not none or out.messages.has((child.host, :release(Link { parent: @id, slot })))
   }
 }
 
