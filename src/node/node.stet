@@ -119,6 +119,10 @@ pub fn Node.receive(edit self, envelope: Envelope, now: Time, edit out: Outbox) 
 // Lets a call or an attempt do what's due. It's harmless to wake one early, or after it has ended.
 pub fn Node.wake(edit self, id: CallId, now: Time, edit out: Outbox) {
   claim every other: CallId { other == id or @calls.get(other) == (old @calls).get(other) }
+  claim every other: CallId {
+    other == id or @attempts.get(other) == (old @attempts).get(other)
+  }
+
   claim not @calls.has(id) or @request_of(id) == (old self).request_of(id)
   claim every other: CallId {
     other == id or @alarms.get(other) == (old @alarms).get(other)
@@ -286,6 +290,10 @@ fn Node.on_reply(edit self, reply: Reply, now: Time, edit out: Outbox) {
   claim @has_asked_for_alarms(old self, out) and out.has_alarms_of(old out)
   claim out.has_only_added(old out, (to, message) => @may_send(to, message, now))
   claim every id, call in old @calls { @calls.get(id) == call or id == reply.link.parent }
+  claim every id, attempt in old @attempts {
+    @attempts.get(id) == attempt or id == reply.link.parent
+  }
+
   claim every id, call in @calls { call.custody.request == (old self).request_of(id) }
 
   parent = reply.link.parent
