@@ -9,6 +9,17 @@
   for identical work.
 - **What if the adopter's deadline is earlier than the orphan's?** The work starts afresh. The orphan's
   descendants may be out of reach, and would be left with deadlines later than their parent's.
+- **Should a job be tried again when an adopted call times out?** It isn't. A child's `within` keeps
+  running while it's an orphan and can start no calls, so an adoption can fail a job that would have
+  been done with `--grace 0s`. The alternative is to run that call afresh while the job has time.
+- **How long should a restarted node wait for offers?** One heartbeat. If a round trip takes longer,
+  as from `latency 13ms` with the default heartbeat, it may choose another replica before the offer
+  comes, and there's no warning. Waiting longer would delay every restart.
+- **Should a call that's made again go back to its old host?** Hosts are taken in turn. If a caller and
+  its host both crash, the call may land on another replica, which can't adopt the old one's children.
+  The alternative is to keep each call's host on disk, or to let other nodes adopt.
+- **Should a caller fail over?** It doesn't, so a job times out if its host stays down, even when
+  another replica is up. Failing over would run the work twice whenever a host is only cut off.
 
 ## Rules that must always hold
 1. A call has at most one current parent, and is never taken from a parent that's still alive.

@@ -110,8 +110,9 @@ arguments, other heartbeats and leases, and times of zero. They have at most six
   a count from that model. Finishing times on a perfect network are compared with another.
 - With no faults or loss, a lease that gets no warning makes no orphans.
 
-Finding an orphan to adopt, the causes of waste, the parser and the rest of the report's text are
-tested by examples.
+Other random runs restart a caller and its replicas on a quick network that loses nothing, and check
+that work never starts afresh while an orphan could be adopted for it. The causes of waste, the parser
+and most of the report's text are tested by examples.
 
 ## The code
 src/node has the rules, which use no clock or network of their own. Start with custody.stet. src/sim
