@@ -1,28 +1,12 @@
 # Notes
 
 ## Open questions about the spec
-- **When is a call an orphan?** No node can know at once that another has crashed. Here a call is an
-  orphan once its node hears that an ancestor's node has restarted, or once its lease runs out. Until
-  then, which is at most one lease after the crash, it may still send a result to its own parent.
-- **Who may adopt?** Only the caller's node after a restart, since the old parent is then certainly
-  dead. A parent that was only cut off may adopt its own orphan again. Other callers may not, even
-  for identical work.
-- **What if the adopter's deadline is earlier than the orphan's?** The work starts afresh. The orphan's
-  descendants may be out of reach, and would be left with deadlines later than their parent's.
-- **Should a job be tried again when an adopted call times out?** It isn't. A child's `within` keeps
-  running while it's an orphan and can start no calls, so an adoption can fail a job that would have
-  been done with `--grace 0s`. The alternative is to run that call afresh while the job has time.
-- **How long should a restarted node wait for offers?** One heartbeat. If a round trip takes longer,
-  as from `latency 13ms` with the default heartbeat, it may choose another replica before the offer
-  comes, and there's no warning. Waiting longer would delay every restart.
-- **Should a call that's made again go back to its old host?** Hosts are taken in turn. If a caller and
-  its host both crash, the call may land on another replica, which can't adopt the old one's children.
-  The alternative is to keep each call's host on disk, or to let other nodes adopt.
-- **Should a caller fail over?** It doesn't, so a job times out if its host stays down, even when
-  another replica is up. Failing over would run the work twice whenever a host is only cut off.
+- **Does a parent that was given up on count as alive again once it's taken back?** Not to its
+  replacement, which can't know of that in time. So if one of its children is still an orphan, whichever
+  of the two asks first has it, and the other starts that work afresh.
 
 ## Rules that must always hold
-1. A call has at most one current parent, and is never taken from a parent that's still alive.
+1. A call has at most one current parent, and is taken only from one that has died or been given up on.
 2. An orphan is adopted only for identical work and arguments, and only during its grace period.
 3. No child's deadline is later than its parent's, even after an adoption.
 4. An orphan can't publish a result unless it has been adopted.
@@ -32,13 +16,27 @@
    none, but never change it, except through `$now`: a call that's made later, or made again, passes a
    later time, and that's different work.
 7. The report counts every millisecond of work once, as useful or as wasted.
+8. A caller uses at most one result for each call, and only from the host that it's asking at that moment.
+9. Without failover, nothing of it shows in a report: there are no acknowledgments, and no offers to
+   other hosts. With it, and no faults, loss or warnings, nobody gives up.
 
 ## Other rules
 - All nodes read one clock, and a node can compute any number of calls at once.
-- Work may run more than once. A caller repeats its request to the same host until its deadline, and
-  doesn't fail over to another.
-- Without an offer, a caller takes a work's hosts in turn. A restarted node waits one heartbeat for
-  offers before it starts anything. A request that reaches a matching orphan adopts it, offer or not.
+- Work may run more than once. Without failover, a caller repeats its request to the same host until
+  its deadline.
+- Until a call is an orphan, which is at most one lease after a crash above it, it may still send a
+  result to its own parent.
+- An orphan may be adopted by its parent's node after a restart, by its own parent, or by a call that
+  replaces its parent. Other callers may not adopt it, even for identical work.
+- If the adopter's deadline is earlier than the orphan's, the work starts afresh.
+- A job isn't tried again when an adopted call times out. A child's `within` keeps running while it's
+  an orphan, so an adoption can fail a job that would have been done with `--grace 0s`.
+- Without an offer, a caller takes a work's hosts in turn, even for a call that's made again. So if a
+  caller and its host both crash, the call may land on another replica. It doesn't replace the old call,
+  and can't adopt its children.
+- A restarted node waits one heartbeat for offers before it starts anything. If a round trip takes
+  longer, it may choose another replica before the offer comes, and there's no warning.
+- A request that reaches a matching orphan adopts it, offer or not.
 - A caller ignores an offer once it knows that the orphan's node has restarted. An orphan that has
   already drawn a call draws another only if it offers itself again, and no other offer fits.
 - A result that arrives exactly at the deadline is late. A child that times out fails its parent,
@@ -54,3 +52,23 @@
   first after each adoption.
 - Times are whole milliseconds, up to a year. `generate` takes counts up to 50,000,000, which keeps
   its times within that.
+
+### With failover
+- The failover time has to be above the heartbeat. A `failover` line that isn't is a mistake even if
+  `--failover` overrides it.
+- A host at once acknowledges each request that starts, renews or adopts a call, and no other.
+- A caller gives up after the failover time, counted from the latest of its first request since choosing
+  the host, its last acknowledgment from there, and its own adoption. An acknowledgment or result that
+  arrives exactly then is too late. A caller that times out or is orphaned just then doesn't give up.
+- It at once calls the next host in the work's list, with the same arguments and deadline, and counts
+  its heartbeats from then. A host that's listed twice counts only where it's first listed. Work with
+  one host never fails over, and neither does an orphan.
+- The old call isn't told, and its result is ignored unless the caller has come round to its host
+  again. Like any call, it's released if it sends a result or an offer once its parent has stopped waiting.
+- An orphan also offers itself to the other hosts of its parent's work.
+- A replacement replaces every call that its caller had for that child on the hosts that it gave up on,
+  and still does after it's adopted itself. It goes to their orphans before any others.
+- After giving up on a host, a node skips it when taking hosts in turn, for ten failover times or until
+  any message comes from it, even in that same millisecond. A crash makes the node forget this.
+- The turn goes on from the host chosen. If all of a work's hosts would be skipped, none is. A failover
+  or an offer skips nothing, and doesn't move the turn.
