@@ -19,7 +19,8 @@ data Run {
   grace: Grace?,  // use this grace period instead of the scenario's
   seed: Int?,     // use this seed for the network instead of the scenario's
   totals: Bool,   // print only the totals
-}
+  brief: Bool,    // print only how each job ended
+} where not (brief and totals), "--brief and --totals can't be used together"
 
 Command is cli.Cli
 Run is cli.Cli { grace as "--grace TIME" }
@@ -56,6 +57,7 @@ fn run(file: cli.FileOrDash, options: Run) -> u8 {
   if options.seed is some(seed) { scenario.seed = seed }
   warn_of_short_lease(scenario)
   log = simulation.run(scenario)
+  if options.brief { return print(report.brief_report(log)) }
   print(if options.totals { report.totals_report(log) } else { report.full_report(log) })
 }
 

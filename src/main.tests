@@ -103,3 +103,35 @@ test "a reader that goes away ends the tool with 141" with scenarios {
     expect process.wait_for_exit(1m) == 141
   })
 }
+
+const pages = """
+  nodes web api1 api2 db1 db2
+  work page $u on api1 api2
+    compute 20ms
+    call query $u
+    wait
+    compute 10ms
+  work query $u on db1 db2
+    compute 400ms
+  """
+
+// Runs a scenario whose lines may be joined by semicolons.
+fn run_brief(scenario: Str, options: Str = "") -> CommandResult {
+  run_command("run - --brief {options}", input: scenario.replace("; ", "\n"))
+}
+
+fn printed(lines: Str) -> CommandResult { CommandResult { exit_code: 0, stdout: "{lines}\n" } }
+
+test "--brief prints a line for each job, and can't go with --totals" with scenarios {
+  jobs = "at 0ms job web page ann within 2s; at 10ms job web page bob within 2s"
+  with_tool(() => {
+    expect run_brief("{pages}; {jobs}; at 110ms crash api1") == printed("""
+      Job 1: page(ann) on web, timed out at 2000ms
+      Job 2: page(bob) on web, done at 448ms with result 9c36801f
+      """)
+
+    refusal = run_brief(pages, "--totals")
+    expect refusal.exit_code == 2 and refusal.stdout == ""
+    expect refusal.stderr.contains("--brief and --totals can't be used together")
+  })
+}

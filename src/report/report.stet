@@ -4,7 +4,7 @@ import /src/sim/scenario { Fault }
 import /src/sim/simulation { Trace }
 import ./accounts { Account, Fate, Totals, settle, work_ms_with }
 import ./history { CallRecord, History }
-import ./trees { draw_job, stamp }
+import ./trees { draw_job, job_heading, stamp }
 
 pub fn full_report(log: Trace) -> Text {
   history = History.of(log)
@@ -17,6 +17,10 @@ pub fn full_report(log: Trace) -> Text {
 pub fn totals_report(log: Trace) -> Text {
   history = History.of(log)
   summarize(log, history, settle(history).values())
+}
+
+pub fn brief_report(log: Trace) -> Text {
+  History.of(log).jobs.map((_, job) => job_heading(job)).join("")
 }
 
 fn list_faults(log: Trace) -> Text {

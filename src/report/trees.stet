@@ -17,10 +17,14 @@ fn branch(indent: Str, is_last: Bool) -> Margin {
   Margin { first: "{indent}├─ ", rest: "{indent}│  " }
 }
 
+pub fn job_heading(record: JobRecord) -> Text {
+  job = record.job
+  "Job {job.number}: {job.task} on {record.node}, {describe_answer(record)}\n"
+}
+
 pub fn draw_job(record: JobRecord, history: History, accounts: Map<CallId, Account>) -> Text {
   job = record.job
-  var drawing = Drawing { history, accounts }
-  drawing.text.add("Job {job.number}: {job.task} on {record.node}, {describe_answer(record)}\n")
+  var drawing = Drawing { history, accounts, text: job_heading(record) }
   for index, (time, attempt) in record.attempts {
     margin = branch("", index == record.attempts.size - 1)
     drawing.text.add(
