@@ -13,17 +13,18 @@ type Command =
   | run(file: cli.FileOrDash, Run)  // run a scenario, and report on it
   | generate(Shape)                 // print a random scenario
 
-type Grace = Duration where is_valid_duration(it), "has to be whole milliseconds, up to a year"
+type Period = Duration where is_valid_duration(it), "has to be whole milliseconds, up to a year"
 
 data Run {
-  grace: Grace?,  // use this grace period instead of the scenario's
-  seed: Int?,     // use this seed for the network instead of the scenario's
-  totals: Bool,   // print only the totals
-  brief: Bool,    // print only how each job ended
+  grace: Period?,     // use this grace period instead of the scenario's
+  failover: Period?,  // give up on a host that's silent for this long, whatever the scenario says
+  seed: Int?,         // use this seed for the network instead of the scenario's
+  totals: Bool,       // print only the totals
+  brief: Bool,        // print only how each job ended
 } where not (brief and totals), "--brief and --totals can't be used together"
 
 Command is cli.Cli
-Run is cli.Cli { grace as "--grace TIME" }
+Run is cli.Cli { grace as "--grace TIME", failover as "--failover TIME" }
 
 fn report_error(exit_code: u8, message: Str) -> u8 {
   io.report(exit_code, "orphans: {system.unquoted_line(message)}")
@@ -46,6 +47,18 @@ fn warn_of_short_lease(scenario: Scenario) {
   )
 }
 
+// Within a lease, a replacement would come before the old call's children were orphans.
+fn warn_of_short_failover(scenario: Scenario) {
+  failover = scenario.timing.failover else return
+  lease = scenario.timing.lease
+  needed = scenario.acknowledgment_time()
+  if failover >= lease and failover > needed { return }
+  io.print_error(
+    "orphans: warning: callers may give up too soon unless the failover time is at least the lease "
+      + "({lease}) and over {needed}"
+  )
+}
+
 fn run(file: cli.FileOrDash, options: Run) -> u8 {
   bytes = (io.reader_or_stdin(file.path()).read_all()) catch e { return report_error(2, "{e}") }
   text = bytes.utf8() else return report_error(1, "the scenario isn't UTF-8")
@@ -55,7 +68,13 @@ fn run(file: cli.FileOrDash, options: Run) -> u8 {
 
   if options.grace is some(grace) { scenario.timing.grace = grace }
   if options.seed is some(seed) { scenario.seed = seed }
+  if options.failover is some(time) {
+    if scenario.timing.failover_refusal(time) is some(refusal) { return report_error(2, refusal) }
+    scenario.timing.failover = time
+  }
+
   warn_of_short_lease(scenario)
+  warn_of_short_failover(scenario)
   log = simulation.run(scenario)
   if options.brief { return print(report.brief_report(log)) }
   print(if options.totals { report.totals_report(log) } else { report.full_report(log) })

@@ -135,3 +135,30 @@ test "--brief prints a line for each job, and can't go with --totals" with scena
     expect refusal.stderr.contains("--brief and --totals can't be used together")
   })
 }
+
+test "a failover time has to be above the heartbeat" with scenarios {
+  refusal = "the failover time (25ms) has to be above the heartbeat (25ms)\n"
+  with_tool(() => {
+    expect run_brief("{pages}; failover 25ms", each("", "--failover 1s"))
+      == CommandResult { exit_code: 1, stderr: "orphans: line 9: {refusal}" }
+    expect run_brief("{pages}; failover 1s", "--failover 25ms")
+      == CommandResult { exit_code: 2, stderr: "orphans: {refusal}" }
+    expect run_brief(pages, "--failover 26ms").exit_code == 0
+    expect run_brief(pages, "--failover 100500us").exit_code == 2
+  })
+}
+
+test "a failover time that's short for the lease or the network gets a warning" with scenarios {
+  slow = "nodes a; latency 1ms to 40ms"
+  with_tool(() => {
+    expect run_brief("{slow}; failover 105ms") == CommandResult {
+      exit_code: 0,
+      stderr: "orphans: warning: callers may give up too soon unless the failover time is at least "
+        + "the lease (100ms) and over 105ms\n",
+    }
+
+    expect run_brief("{slow}; failover 105ms", "--failover 106ms").stderr == ""
+    expect run_brief(pages, "--failover 99ms").stderr.contains("warning")
+    expect run_brief(pages, "--failover 100ms").stderr == ""
+  })
+}

@@ -5,7 +5,14 @@ pub data Timing {
   heartbeat: Duration = 25ms,  // How often requests, results and offers are repeated.
   lease: Duration = 100ms,  // How long a tree is trusted to be wanted after its job last said so.
   grace: Duration = 300ms,  // How long an orphan waits to be adopted.
-} where 0s < heartbeat < lease, grace >= 0s
+  failover: Duration? = none,  // How long a caller bears with a silent host, if it ever gives up.
+} where 0s < heartbeat < lease, grace >= 0s, failover is not some(time) or time > heartbeat
+
+// Says why a failover time can't be used, if it can't.
+pub fn Timing.failover_refusal(self, failover: Duration) -> Text? {
+  if failover > @heartbeat { return none }
+  "the failover time ({failover}) has to be above the heartbeat ({@heartbeat})"
+}
 
 // What a node knows while it handles one message or alarm.
 pub data Context { now: Time, timing: Timing, catalog: read Catalog, restarts: read Restarts }

@@ -66,12 +66,14 @@ fn read_nodes(lines: [Line]) -> Set<NodeName> {
 
 fn apply_settings(edit scenario: Scenario, lines: [Line]) {
   var heartbeat = scenario.timing.heartbeat, lease = scenario.timing.lease, seen = Set<Text>()
+  var failover: (Line, Duration)? = none
   for line in lines {
     if not seen.add(line.words[0]) { fail line.mistake("`{line.words[0]}` is already set") }
     match line.words {
       ["heartbeat", word] => heartbeat = line.duration(word)
       ["lease", word] => lease = line.duration(word)
       ["grace", word] => scenario.timing.grace = line.duration(word)
+      ["failover", word] => failover = (line, line.duration(word))
       ["latency", word] => set_latency(edit scenario.conditions, line, word, word)
       ["latency", low, "to", high] => set_latency(edit scenario.conditions, line, low, high)
       ["loss", word] => scenario.conditions.loss = line.percent(word)
@@ -82,12 +84,21 @@ fn apply_settings(edit scenario: Scenario, lines: [Line]) {
     }
   }
 
-  line = lines.last_where(each => each.words[0] is "heartbeat" | "lease") else return
+  if lines.last_where(each => each.words[0] is "heartbeat" | "lease") is some(line) {
+    set_heartbeat(edit scenario.timing, line, heartbeat, lease)
+  }
+
+  (line, time) = failover else return
+  if scenario.timing.failover_refusal(time) is some(refusal) { fail line.mistake(refusal) }
+  scenario.timing.failover = time
+}
+
+fn set_heartbeat(edit timing: Timing, line: Line, heartbeat: Duration, lease: Duration) {
   if not (0s < heartbeat < lease) {
     fail line.mistake("the heartbeat ({heartbeat}) has to be above 0 and below the lease ({lease})")
   }
 
-  scenario.timing = Timing { ..scenario.timing, heartbeat, lease }
+  timing = Timing { ..timing, heartbeat, lease }
 }
 
 fn set_latency(edit conditions: Conditions, line: Line, low: Str, high: Str) {

@@ -4,6 +4,7 @@ const everything = """
   at 5ms crash a
   at 7ms split a b
   at 8ms heal
+  failover 201ms
   nodes a b
   nodes c
   heartbeat 200ms
@@ -28,7 +29,7 @@ fn mistake_in(text: Str) -> Text {
 test "every setting is read, and actions are put in order of time" {
   scenario = parse(everything)
   expect scenario.nodes == ["a", "b", "c"] and scenario.seed == -7
-  expect scenario.timing == Timing { heartbeat: 200ms, lease: 1s, grace: 0s }
+  expect scenario.timing == Timing { heartbeat: 200ms, lease: 1s, grace: 0s, failover: 201ms }
   expect scenario.conditions
     == Conditions { min_latency: 1ms, max_latency: 4ms, loss: 3, duplicates: 4 }
   expect scenario.actions == [
@@ -51,6 +52,9 @@ test "mistakes are reported with their line" {
   expect mistake_in("lease 25ms")
     == "3: the heartbeat (25ms) has to be above 0 and below the lease (25ms)"
   expect mistake_in("heartbeat 0s").starts_with("3: the heartbeat")
+  expect mistake_in("failover 30ms\nheartbeat 30ms")
+    == "3: the failover time (30ms) has to be above the heartbeat (30ms)"
+  expect mistake_in("heartbeat 5ms\nfailover 6ms") == "no mistake"
   expect mistake_in("latency 2ms to 1ms") == "3: the lower latency has to come first"
   expect mistake_in("at 2s crash a\nat 1s crash a") == "3: `a` is already down by then"
   expect mistake_in("at 1s restart a") == "3: `a` isn't down then"

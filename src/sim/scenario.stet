@@ -24,3 +24,8 @@ pub fn Scenario.renewal_time(self) -> Duration {
   depth = tree_depth(@catalog) catch _ { panic("a scenario's work never calls itself") }
   @timing.heartbeat + @conditions.max_latency * depth
 }
+
+// The longest that a caller can go without an acknowledgment from a healthy host.
+pub fn Scenario.acknowledgment_time(self) -> Duration {
+  @timing.heartbeat + @conditions.max_latency * 2
+}
