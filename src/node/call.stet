@@ -1,10 +1,10 @@
 // One running call: it works through its steps, and keeps in touch with its parent and children.
-import ./child { Child, child_deadline }
+import ./child { Child, child_deadline, patience_for }
 import ./context { Context }
 import ./custody { Custody, Reply, orphan_cause }
 import ./effects { Ending, Message, Outbox }
 import ./placement { Placement }
-import ./protocol { CallId, Link, NodeName, Offer, Outcome, Request, Time }
+import ./protocol { Acknowledgment, CallId, Link, NodeName, Offer, Outcome, Request, Time }
 import ./work { Invocation, result_of }
 
 pub type Call {
@@ -37,8 +37,9 @@ pub fn Call.is_waiting_for(self, slot: Int) -> Bool {
   @outcome is none and @children[slot].is_pending()
 }
 
-// Renews the lease, or has the request's sender adopt the call, if custody allows.
-pub fn Call.on_request(edit self, request: Request, context: Context, edit out: Outbox) {
+// Renews the lease, or has the request's sender adopt the call, if custody allows. Returns whether
+// it did either.
+pub fn Call.on_request(edit self, request: Request, context: Context, edit out: Outbox) -> Bool {
   claim out.messages == old out.messages
   claim @custody == old @custody or @custody.request == request
   claim if (old @custody).can_adopt(request, context.restarts, context.now) {
@@ -53,12 +54,23 @@ pub fn Call.on_request(edit self, request: Request, context: Context, edit out: 
   if @custody.adopt(request, context.restarts, context.now) {
     out.record(@id, :adopted(request))
     @next_heartbeat = context.now
+
+    // As an orphan it asked its children's hosts nothing, so their silence meant nothing.
+    for edit child in @children { child.restart_patience(context.now) }
   } else if @custody.renew(request, context.restarts, context.now) {
     if request.deadline > deadline { out.record(@id, :extended(request.deadline)) }
 
     // A new lease is passed on at once, or it would age by a heartbeat at each level of the tree.
     if request.lease_end > lease_end { @next_heartbeat = context.now }
+  } else {
+    return false
   }
+
+  true
+}
+
+pub fn Call.on_acknowledgment(edit self, acknowledgment: Acknowledgment, now: Time) {
+  @children[acknowledgment.link.slot].on_acknowledgment(acknowledgment, now)
 }
 
 // An orphan collects nothing. Its children are orphans too, even if they haven't heard yet.
@@ -70,6 +82,7 @@ pub fn Call.on_reply(edit self, reply: Reply, now: Time, edit out: Outbox) {
   slot = reply.link.slot
   if @custody.is_orphan() or not @is_waiting_for(slot) { return }
   if now >= @children[slot].deadline(@deadline()) { return }
+  if not @children[slot].is_asking(reply.call.node, now) { return }
 
   out.record(reply.call, :collected(@id))
   match reply.outcome {
@@ -131,6 +144,7 @@ pub fn Call.advance(
     return none
   }
 
+  if @may_fail_over() { @fail_over_where_due(context, edit out) }
   if now >= @next_heartbeat {
     @send_heartbeat(context, edit out)
     @next_heartbeat = now + context.timing.heartbeat
@@ -207,9 +221,20 @@ fn Call.start_child(
   hosts = context.catalog[task.work].hosts
   deadline = child_deadline(@deadline(), cutoff)
   host = placement.choose(task, deadline, hosts, context.restarts, now)
-  @children.push(Child(@children.size, host, task, cutoff))
+  @children.push(Child(@children.size, host, task, cutoff, patience_for(task, context)))
   @next_heartbeat = now
   deadline
+}
+
+fn Call.may_fail_over(self) -> Bool { @outcome is none and not @custody.is_orphan() }
+
+fn Call.fail_over_where_due(edit self, context: Context, edit out: Outbox) {
+  for edit child in @children {
+    if child.is_pending() and child.is_overdue(context.now) {
+      child.fail_over(@id, context, edit out)
+      @next_heartbeat = context.now
+    }
+  }
 }
 
 fn Call.finish_if_complete(edit self, now: Time, edit out: Outbox) {
@@ -270,7 +295,7 @@ pub spec fn Call.may_send(self, to: NodeName, message: Message) -> Bool {
       and offer.orphan == @id
       and offer.task == own.task
     :release(_) => @is_own_release(message)
-    :restarted => false
+    :acknowledgment(_) | :restarted => false
   }
 }
 
@@ -314,6 +339,12 @@ fn Call.first_deadline(self) -> Time {
 
 fn Call.next_alarm(self, now: Time) -> Time {
   custody_end = @custody.grace_end else @custody.request.lease_end
-  alarm = min(@next_heartbeat, min(custody_end, @first_deadline()))
+  var alarm = min(@next_heartbeat, min(custody_end, @first_deadline()))
+  if @may_fail_over() {
+    for child in @children {
+      if child.is_pending() and child.give_up_time() is some(time) { alarm = min(alarm, time) }
+    }
+  }
+
   if @busy_until > now { min(alarm, @busy_until) } else { alarm }
 }

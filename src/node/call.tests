@@ -18,7 +18,7 @@ fn Bench.sent_at(edit self, now: Time, request: Request? = none) -> Text {
   works = catalog()
   restarts = Restarts()
   context = Context { now, timing: Timing {}, catalog: works, restarts }
-  if request is some(sent) { @call.on_request(sent, context, edit @out) }
+  if request is some(sent) { _ = @call.on_request(sent, context, edit @out) }
   _ = @call.advance(context, edit @placement, edit @out)
   samples.summary(@out)
 }

@@ -1,14 +1,27 @@
 // A caller's record of one call that it has made. Every request is written here.
-import ./protocol { CallId, Link, NodeName, Request, Task, Time }
+import ./context { Context }
+import ./effects { Failover, Outbox }
+import ./protocol { Acknowledgment, CallId, Link, NodeName, Request, Task, Time }
 
 // What a caller hands down to its children.
 pub data Parent { id: CallId, ancestors: List<CallId>, deadline: Time, lease_end: Time }
+
+// A caller gives up on a host that's silent for `limit`, counted from `since`.
+pub data Patience { limit: Duration, since: Time }
+
+// For a child that's first asked for now. There's none if the child can never fail over.
+pub fn patience_for(task: Task, context: Context) -> Patience? {
+  limit = try context.timing.failover
+  if not context.catalog[task.work].has_replicas() { return none }
+  Patience { limit, since: context.now }
+}
 
 pub type Child {
   slot: Int,
   pub readonly host: NodeName,
   pub readonly task: Task,
   cutoff: Time?,  // When the child's own timeout ends, if it has one.
+  patience: Patience?,
   requests_sent: Int,
   pub result: u32?,
 }
@@ -17,8 +30,14 @@ pub fn child_deadline(parent_deadline: Time, cutoff: Time?) -> Time {
   if cutoff is some(time) { min(time, parent_deadline) } else { parent_deadline }
 }
 
-pub fn Child.new(slot: Int, take host: NodeName, take task: Task, cutoff: Time?) -> Child {
-  Child { slot, host, task, cutoff, requests_sent: 0, result: none }
+pub fn Child.new(
+  slot: Int,
+  take host: NodeName,
+  take task: Task,
+  cutoff: Time?,
+  patience: Patience? = none,
+) -> Child {
+  Child { slot, host, task, cutoff, patience, requests_sent: 0, result: none }
 }
 
 pub fn Child.is_pending(self) -> Bool { @result is none }
@@ -26,6 +45,36 @@ pub fn Child.is_pending(self) -> Bool { @result is none }
 // This isn't stored, because an adoption can extend the parent's deadline.
 pub fn Child.deadline(self, parent_deadline: Time) -> Time {
   child_deadline(parent_deadline, @cutoff)
+}
+
+pub fn Child.give_up_time(self) -> Time? {
+  @patience.map(patience => patience.since + patience.limit)
+}
+
+pub fn Child.is_overdue(self, now: Time) -> Bool { @give_up_time() is some(time) and now >= time }
+
+// Whether the caller still listens to this host. Once it's due to give up, it doesn't, even if its
+// alarm is yet to ring.
+pub fn Child.is_asking(self, host: NodeName, now: Time) -> Bool {
+  host == @host and not @is_overdue(now)
+}
+
+pub fn Child.restart_patience(edit self, now: Time) {
+  if edit @patience is some(patience) { patience.since = now }
+}
+
+pub fn Child.on_acknowledgment(edit self, acknowledgment: Acknowledgment, now: Time) {
+  if @is_asking(acknowledgment.call.node, now) { @restart_patience(now) }
+}
+
+// Moves to the next host, to which the caller has to send a request at once. The old host isn't
+// told, since a release would cancel the children that the replacement may adopt.
+pub fn Child.fail_over(edit self, parent: CallId, context: Context, edit out: Outbox) {
+  to = context.catalog[@task.work].host_after(@host)
+  link = Link { parent, slot: @slot }
+  out.events.push(:failover(Failover { link, task: @task, from: @host, to }))
+  @host = to
+  @restart_patience(context.now)
 }
 
 pub fn Child.next_request(edit self, parent: Parent) -> Request {

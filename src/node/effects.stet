@@ -1,10 +1,11 @@
 // What a node's rules ask of the world around them. The rules use no clock and no network: they are
 // given the time, and fill an outbox.
 import ./custody { Cause, Reply }
-import ./protocol { CallId, Link, NodeName, Offer, Outcome, Request, Time }
+import ./protocol { Acknowledgment, CallId, Link, NodeName, Offer, Outcome, Request, Task, Time }
 
 pub type Message =
   | request(Request)
+  | acknowledgment(Acknowledgment)
   | reply(Reply)
   | offer(Offer)
   | release(Link)  // The parent has the child's result, or no longer wants it.
@@ -32,7 +33,11 @@ pub type CallEvent =
   | ended(Ending)
 
 pub type JobEvent = attempted(CallId) | answered(Outcome)
-pub type Event = call(CallId, CallEvent) | job(number: Int, JobEvent)
+
+// A call or an attempt gave up on one host for a child, and called another.
+pub data Failover { link: Link, task: Task, from: NodeName, to: NodeName }
+
+pub type Event = call(CallId, CallEvent) | job(number: Int, JobEvent) | failover(Failover)
 
 pub data Outbox {
   messages: List<(NodeName, Message)> = [],

@@ -1,10 +1,10 @@
 // The root of a call tree. A job outlives crashes, and its node makes a new attempt after each.
-import ./child { Child, Parent }
+import ./child { Child, Parent, patience_for }
 import ./context { Context, Timing }
 import ./custody { Reply }
 import ./effects { Message, Outbox }
 import ./placement { Placement }
-import ./protocol { CallId, Outcome, Task, Time }
+import ./protocol { Acknowledgment, CallId, Outcome, Task, Time }
 
 pub data Job { number: Int, task: Task, deadline: Time }
 
@@ -28,8 +28,13 @@ pub fn Attempt.start(
   Attempt { id, job, next_heartbeat: not_before }
 }
 
+pub fn Attempt.on_acknowledgment(edit self, acknowledgment: Acknowledgment, now: Time) {
+  if edit @child is some(child) { child.on_acknowledgment(acknowledgment, now) }
+}
+
 pub fn Attempt.on_reply(edit self, reply: Reply, now: Time, edit out: Outbox) {
   if now >= @job.deadline { return }
+  if not (@child is some(child) and child.is_asking(reply.call.node, now)) { return }
   out.record(reply.call, :collected(@id))
   @answer = reply.outcome
 }
@@ -67,12 +72,18 @@ pub fn Attempt.advance(
     return none
   }
 
+  if edit @child is some(child) and child.is_overdue(context.now) {
+    child.fail_over(@id, context, edit out)
+    @next_heartbeat = context.now
+  }
+
   if context.now >= @next_heartbeat {
     @send_request(context, edit placement, edit out)
     @next_heartbeat = context.now + context.timing.heartbeat
   }
 
-  min(@next_heartbeat, @job.deadline)
+  alarm = min(@next_heartbeat, @job.deadline)
+  if @child?.give_up_time() is some(time) { min(alarm, time) } else { alarm }
 }
 
 // This is the only place where a lease is extended. Calls just pass theirs on.
@@ -88,5 +99,5 @@ fn Attempt.send_request(edit self, context: Context, edit placement: Placement, 
 fn Attempt.new_child(self, context: Context, edit placement: Placement) -> Child {
   hosts = context.catalog[@job.task.work].hosts
   host = placement.choose(@job.task, @job.deadline, hosts, context.restarts, context.now)
-  Child(0, host, @job.task, none)
+  Child(0, host, @job.task, none, patience_for(@job.task, context))
 }

@@ -5,7 +5,7 @@ import ./custody { Reply, is_live, orphan_cause }
 import ./effects { Envelope, Message, Outbox }
 import ./job { Attempt, Job }
 import ./placement { Placement }
-import ./protocol { CallId, Link, NodeName, Offer, Request, Restarts, Task, Time }
+import ./protocol { Acknowledgment, CallId, Link, NodeName, Offer, Request, Restarts, Task, Time }
 import ./tombstones { Tombstones }
 import ./work { Catalog }
 
@@ -109,6 +109,7 @@ pub fn Node.receive(edit self, envelope: Envelope, now: Time, edit out: Outbox) 
 
   match envelope.message {
     :request(request) => @on_request(request, now, edit out)
+    :acknowledgment(acknowledgment) => @on_acknowledgment(acknowledgment, now)
     :reply(reply) => @on_reply(reply, now, edit out)
     :offer(offer) => @on_offer(offer, edit out)
     :release(link) => @on_release(link, now, edit out)
@@ -266,6 +267,7 @@ fn Node.start_call(edit self, request: Request, now: Time, edit out: Outbox) {
   id = @new_id()
   @calls[id] = Call.start(id, request, now, edit out)
   @by_link[request.link] = id
+  @acknowledge(id, request.link, edit out)
   @wake(id, now, edit out)
 }
 
@@ -282,8 +284,20 @@ fn Node.pass_request(edit self, id: CallId, request: Request, now: Time, edit ou
   }
 
   context = Context { now, timing: @timing, catalog: @catalog.value, restarts: @restarts }
-  call.on_request(request, context, edit out)
+  if call.on_request(request, context, edit out) { @acknowledge(id, request.link, edit out) }
   @wake(id, now, edit out)
+}
+
+fn Node.acknowledge(self, call: CallId, link: Link, edit out: Outbox) {
+  if @timing.failover is none { return }
+  out.send(link.parent.node, :acknowledgment(Acknowledgment { call, link }))
+}
+
+// This can only put off a failover, so the caller's alarm will do as it is.
+fn Node.on_acknowledgment(edit self, acknowledgment: Acknowledgment, now: Time) {
+  parent = acknowledgment.link.parent
+  if edit @calls.get(parent) is some(call) { call.on_acknowledgment(acknowledgment, now) }
+  if edit @attempts.get(parent) is some(attempt) { attempt.on_acknowledgment(acknowledgment, now) }
 }
 
 fn Node.on_reply(edit self, reply: Reply, now: Time, edit out: Outbox) {
@@ -349,13 +363,14 @@ spec fn Node.has_asked_for_alarms(self, earlier: Node, out: Outbox) -> Bool {
   }
 }
 
-// The call or attempt that a message speaks for. A release may come after that has ended.
+// The call or attempt that a message speaks for. A release or an acknowledgment may come from a
+// step in which that ends.
 spec fn author(message: Message) -> CallId? {
   match message {
     :request(request) => request.link.parent
     :reply(reply) => reply.call
     :offer(offer) => offer.orphan
-    :release(_) | :restarted => none
+    :acknowledgment(_) | :release(_) | :restarted => none
   }
 }
 

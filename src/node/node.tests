@@ -115,3 +115,17 @@ test "an offer is turned down if its parent has ended, but kept if it died in a 
   _ = web.reboot(2ms)
   expect summary(web.hears(3ms, "disk", :offer(offer))) == ""
 }
+
+test "with failover on, a host acknowledges just the requests that start, renew or adopt a call" {
+  var db = Node("db", Timing { failover: 150ms }, Frozen.of(catalog()))
+  renewal = Request { ..first_request(), sequence: 2 }
+  expect summary(db.hears(1ms, "api", :request(first_request()))) == "acknowledgment to api"
+  expect summary(db.hears(2ms, "api", :request(renewal))) == "acknowledgment to api"
+  expect summary(db.hears(3ms, "api", :request(each(first_request(), renewal)))) == ""
+  expect summary(db.hears(4ms, "api", :request(samples.successor_request()), restart: 1))
+    == "offer to api, acknowledgment to api"
+  expect summary(db.hears(5ms, "api", :request(Request { ..renewal, sequence: 3 }))) == ""
+
+  var plain = new_node("db")
+  expect summary(plain.hears(1ms, "api", :request(first_request()))) == ""
+}

@@ -34,6 +34,9 @@ pub data Request {
   sequence: Int,    // This orders a link's requests, which may overtake each other.
 }
 
+// Says that a request started, renewed or adopted a call. It's only sent with failover on.
+pub data Acknowledgment { call: CallId, link: Link }
+
 // A call times out when one of its children misses its deadline.
 pub type Outcome = value(u32) | timed_out
 

@@ -47,6 +47,7 @@ pub fn catalog() -> Catalog {
 pub fn summary(out: Outbox) -> Text {
   lines = out.messages.map(((to, message)) => match message {
     :request(_) => "request to {to}"
+    :acknowledgment(_) => "acknowledgment to {to}"
     :reply(_) => "reply to {to}"
     :offer(_) => "offer to {to}"
     :release(_) => "release to {to}"

@@ -9,6 +9,18 @@ pub type Hosts = List<NodeName> where it.size > 0
 // After its last step, a call waits for any children that are left and then finishes.
 pub data Work { hosts: Hosts, steps: List<Step> = [] }
 
+pub fn Work.has_replicas(self) -> Bool { @hosts.any(host => host != @hosts[0]) }
+
+// The host to fail over to. One that's listed twice counts only where it's first listed.
+pub fn Work.host_after(self, host: NodeName) -> NodeName {
+  position = @hosts.find(host) else panic("a child is only sent to one of its work's hosts")
+  for index in position + 1..@hosts.size {
+    if not @hosts[..index].has(@hosts[index]) { return @hosts[index] }
+  }
+
+  @hosts[0]
+}
+
 pub type Step =
   | compute(Duration)
   | call(Invocation)  // Starts a child, and goes on without waiting for it.

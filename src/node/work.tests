@@ -15,3 +15,9 @@ test "a result depends on the work, the arguments and the children's results" {
 
   expect Set.of(results).size == 4
 }
+
+test "failover goes round the hosts, and one that's listed twice counts once" {
+  work = Work { hosts: ["a", "b", "a", "c", "b"] }
+  expect work.host_after("a") == "b" and work.host_after("b") == "c" and work.host_after("c") == "a"
+  expect work.has_replicas() and not Work { hosts: ["a", "a"] }.has_replicas()
+}

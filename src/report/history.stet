@@ -39,7 +39,7 @@ pub fn History.of(log: Trace) -> History {
       :event(:job(number, :attempted(id))) => history.jobs[number].attempts.push((time, id))
       :event(:job(number, :answered(outcome))) => history.jobs[number].answer = (time, outcome)
       :event(:call(id, event)) => history.add(id, time, event)
-      :fault(_) => {}
+      :event(:failover(_)) | :fault(_) => {}
     }
   }
 

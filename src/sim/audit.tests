@@ -71,7 +71,7 @@ fn Observer.watch(edit self, now: Time, entry: Entry) {
       }
     }
     :fault(:restart(node)) => { @down.swap_remove(node) }
-    :fault(_) => {}
+    :event(:failover(_)) | :fault(_) => {}
     :event(:job(number, :attempted(id))) => {
       expect not @seen.has(id) and not @answered.has(number)
       @seen[id] = Seen { task: @jobs[number].task, deadline: @jobs[number].deadline }

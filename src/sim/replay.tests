@@ -58,7 +58,7 @@ pub fn replay(catalog: Catalog, log: Trace) -> Replay {
         if event is :started(request) | :adopted(request) { requests.push(request) }
         run.note(now, id, event)
       }
-      :event(:job(_, :answered(:timed_out))) | :fault(_) => {}
+      :event(:job(_, :answered(:timed_out))) | :event(:failover(_)) | :fault(_) => {}
     }
   }
 
