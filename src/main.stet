@@ -20,7 +20,7 @@ data Run {
   failover: Period?,  // give up on a host that's silent for this long, whatever the scenario says
   seed: Int?,         // use this seed for the network instead of the scenario's
   totals: Bool,       // print only the totals
-  brief: Bool,        // print only how each job ended
+  brief: Bool,        // print only each job's answer and failovers
 } where not (brief and totals), "--brief and --totals can't be used together"
 
 Command is cli.Cli

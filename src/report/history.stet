@@ -1,5 +1,5 @@
 // Sorts a trace by the job or call that each entry is about.
-import /src/node/effects { CallEvent, Ending }
+import /src/node/effects { CallEvent, Ending, Failover }
 import /src/node/job { Job }
 import /src/node/protocol { CallId, NodeName, Outcome, Task, Time }
 import /src/sim/simulation { Trace }
@@ -9,6 +9,7 @@ pub data JobRecord {
   node: NodeName,
   attempts: List<(Time, CallId)> = [],  // There are none if its node was down when it came.
   answer: (Time, Outcome)? = none,
+  failovers: List<(Time, Failover)> = [],  // Those by its attempts and by the calls in its tree.
 }
 
 pub data Span { start: Time, end: Time }
@@ -32,18 +33,34 @@ pub data History {
 }
 
 pub fn History.of(log: Trace) -> History {
-  var history = History {}
+  var history = History {}, failovers = List<(Time, Failover)>()
   for (time, entry) in log.entries {
     match entry {
       :submitted(node, job) => history.jobs[job.number] = JobRecord { job, node }
       :event(:job(number, :attempted(id))) => history.jobs[number].attempts.push((time, id))
       :event(:job(number, :answered(outcome))) => history.jobs[number].answer = (time, outcome)
       :event(:call(id, event)) => history.add(id, time, event)
-      :event(:failover(_)) | :fault(_) => {}
+      :event(:failover(failover)) => failovers.push((time, failover))
+      :fault(_) => {}
     }
   }
 
+  history.add_failovers(failovers)
   history
+}
+
+// A call belongs to the job of its last parent, which isn't known until the run is over.
+fn History.add_failovers(edit self, failovers: [(Time, Failover)]) {
+  var job_of_attempt = Map<CallId, Int>()
+  for number, job in @jobs {
+    for (_, attempt) in job.attempts { job_of_attempt[attempt] = number }
+  }
+
+  for (time, failover) in failovers {
+    var root = copy failover.link.parent
+    while @calls.get(root) is some(call) { root = call.parent }
+    @jobs[job_of_attempt[root]].failovers.push((time, failover))
+  }
 }
 
 fn History.add(edit self, id: CallId, time: Time, event: CallEvent) {

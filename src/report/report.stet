@@ -4,7 +4,7 @@ import /src/sim/scenario { Fault }
 import /src/sim/simulation { Trace }
 import ./accounts { Account, Fate, Totals, settle, work_ms_with }
 import ./history { CallRecord, History }
-import ./trees { draw_job, job_heading, stamp }
+import ./trees { draw_job, job_heading, timed_line }
 
 pub fn full_report(log: Trace) -> Text {
   history = History.of(log)
@@ -26,9 +26,7 @@ pub fn brief_report(log: Trace) -> Text {
 fn list_faults(log: Trace) -> Text {
   var lines = ""
   for (time, entry) in log.entries {
-    if entry is :fault(fault) {
-      lines.add("  {stamp(time).pad_start(7)}  {describe_fault(fault)}\n")
-    }
+    if entry is :fault(fault) { lines.add(timed_line(time, describe_fault(fault))) }
   }
 
   if lines.is_empty() { "" } else { "Faults\n{lines}\n" }
@@ -46,6 +44,7 @@ fn describe_fault(fault: Fault) -> Text {
 fn summarize(log: Trace, history: History, accounts: [Account]) -> Text {
   rows = job_rows(history)
     + call_rows(history)
+    + failover_rows(log)
     + [count_row("Messages", log.messages_sent)]
     + work_rows(accounts)
   unicode.format_table(rows, [:left, :right])
@@ -75,6 +74,11 @@ fn call_rows(history: History) -> List<Row> {
     count_row("  orphaned and adopted", calls.count((_, call) => call.standing == :adopted)),
     count_row("  orphaned and stopped", calls.count((_, call) => call.standing == :orphan)),
   ]
+}
+
+fn failover_rows(log: Trace) -> List<Row> {
+  if not log.has_failover { return [] }
+  [count_row("Failovers", log.entries.count(((_, entry)) => entry is :event(:failover(_))))]
 }
 
 fn work_rows(accounts: [Account]) -> List<Row> {

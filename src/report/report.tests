@@ -166,3 +166,42 @@ test "the report mentions a result once, and once more for each adoption that it
   printed = lines.map(line => "{line.replace("│", "").trim()}")
   expect printed.sorted() == mentions.values().sorted()
 }
+
+test "failovers are listed in order, under the job whose tree has their caller in full" {
+  // The first job starts the report, which the second adopts between its two failovers.
+  log = simulation.run(parse("""
+    nodes web api db1 db2 db3
+    failover 100ms
+    work lookup on web
+      compute 1s
+      call report
+    work report on api
+      call scan
+    work scan on db1 db2 db3
+      compute 50ms
+    at 0ms crash db1
+    at 0ms crash db2
+    at 0ms job web lookup within 2s
+    at 1110ms crash web
+    at 1120ms restart web
+    at 1120ms job web report within 2s
+    """))
+
+  second = """
+    Job 2: report() on web, done at 1303ms with result d1009ecb
+       1102ms  api.0#1 gave up on db1 for scan(), and called db2
+       1247ms  api.0#1 gave up on db2 for scan(), and called db3
+
+    """
+
+  expect brief_report(log) == "Job 1: lookup() on web, timed out at 2000ms\n{second}"
+  expect full_report(log).contains("\n{second}└─ web.1#2 attempt")
+}
+
+test "the totals count failovers just before messages, if failover is on" {
+  job = "nodes db2; work far on db db2; at 0ms split web; at 0ms job web far within 250ms"
+  (time, count) = each(("100ms", 2), ("1s", 0))
+  rows = report_of("failover {time}; {job}").lines().map(line => line.words().list().join(" "))
+  expect rows.join("; ").contains("; Failovers {count}; Messages ")
+  expect not report_of(job).contains("Failovers")
+}

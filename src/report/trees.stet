@@ -1,11 +1,14 @@
 // Draws each job's call tree, with what happened to every call.
 import /src/node/custody { Cause }
-import /src/node/effects { CallEvent, Ending }
+import /src/node/effects { CallEvent, Ending, Failover }
 import /src/node/protocol { CallId, Time }
 import ./accounts { Account }
 import ./history { CallRecord, History, JobRecord }
 
 pub fn stamp(time: Time) -> Text { "{time.ms()}ms" }
+
+// A line of a list of faults or failovers.
+pub fn timed_line(time: Time, text: Str) -> Text { "  {stamp(time).pad_start(7)}  {text}\n" }
 
 type Drawing { history: read History, accounts: read Map<CallId, Account>, text: Text = "" }
 
@@ -17,9 +20,15 @@ fn branch(indent: Str, is_last: Bool) -> Margin {
   Margin { first: "{indent}├─ ", rest: "{indent}│  " }
 }
 
+// The job's first line, and its failovers.
 pub fn job_heading(record: JobRecord) -> Text {
   job = record.job
-  "Job {job.number}: {job.task} on {record.node}, {describe_answer(record)}\n"
+  var text = "Job {job.number}: {job.task} on {record.node}, {describe_answer(record)}\n"
+  for (time, failover) in record.failovers {
+    text.add(timed_line(time, describe_failover(failover)))
+  }
+
+  text
 }
 
 pub fn draw_job(record: JobRecord, history: History, accounts: Map<CallId, Account>) -> Text {
@@ -64,6 +73,11 @@ fn describe_answer(record: JobRecord) -> Text {
     none if record.attempts.is_empty() => "unanswered because its node was down"
     none => "unanswered because its node never came back"
   }
+}
+
+fn describe_failover(failover: Failover) -> Text {
+  Failover { link, task, from, to } = failover
+  "{link.parent} gave up on {from} for {task}, and called {to}"
 }
 
 fn describe_account(account: Account) -> Text {

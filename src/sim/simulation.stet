@@ -9,7 +9,11 @@ import ./scenario { Action, Fault, Scenario, Submission }
 pub type Entry = submitted(NodeName, Job) | fault(Fault) | event(Event)
 
 // What an observer who can see every node would have seen.
-pub data Trace { entries: List<(Time, Entry)> = [], messages_sent: Int = 0 }
+pub data Trace {
+  entries: List<(Time, Entry)> = [],
+  messages_sent: Int = 0,
+  has_failover: Bool = false,
+}
 
 type Stimulus = action(Action) | delivery(to: NodeName, Envelope) | alarm(CallId)
 
@@ -27,7 +31,7 @@ type World {
   agenda: Heap<Scheduled> = Heap(),
   scheduled_count: Int = 0,
   job_count: Int = 0,
-  log: Trace = Trace {},
+  log: Trace,
 }
 
 pub fn run(scenario: Scenario) -> Trace {
@@ -36,6 +40,7 @@ pub fn run(scenario: Scenario) -> Trace {
     names: scenario.nodes,
     up: Map.of(scenario.nodes, name => (name, Node(name, scenario.timing, catalog))),
     network: Network(scenario.conditions, scenario.seed),
+    log: Trace { has_failover: scenario.timing.failover is not none },
   }
 
   for (time, action) in scenario.actions { world.schedule(time, :action(action)) }
