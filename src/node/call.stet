@@ -144,7 +144,7 @@ pub fn Call.advance(
     return none
   }
 
-  if @may_fail_over() { @fail_over_where_due(context, edit out) }
+  if @may_fail_over() { @fail_over_where_due(context, edit placement, edit out) }
   if now >= @next_heartbeat {
     @send_heartbeat(context, edit out)
     @next_heartbeat = now + context.timing.heartbeat
@@ -228,10 +228,15 @@ fn Call.start_child(
 
 fn Call.may_fail_over(self) -> Bool { @outcome is none and not @custody.is_orphan() }
 
-fn Call.fail_over_where_due(edit self, context: Context, edit out: Outbox) {
+fn Call.fail_over_where_due(
+  edit self,
+  context: Context,
+  edit placement: Placement,
+  edit out: Outbox,
+) {
   for edit child in @children {
     if child.is_pending() and child.is_overdue(context.now) {
-      child.fail_over(@id, context, edit out)
+      child.fail_over(@id, context, edit placement, edit out)
       @next_heartbeat = context.now
     }
   }

@@ -1,6 +1,7 @@
 // A caller's record of one call that it has made. Every request is written here.
 import ./context { Context }
 import ./effects { Failover, Outbox }
+import ./placement { Placement }
 import ./protocol { Acknowledgment, CallId, Link, NodeName, Request, Task, Time }
 
 // What a caller hands down to its children.
@@ -69,7 +70,15 @@ pub fn Child.on_acknowledgment(edit self, acknowledgment: Acknowledgment, now: T
 
 // Moves to the next host, to which the caller has to send a request at once. The old host isn't
 // told, since a release would cancel the children that the replacement may adopt.
-pub fn Child.fail_over(edit self, parent: CallId, context: Context, edit out: Outbox) {
+pub fn Child.fail_over(
+  edit self,
+  parent: CallId,
+  context: Context,
+  edit placement: Placement,
+  edit out: Outbox,
+) {
+  patience = @patience else panic("only a child that's overdue fails over")
+  placement.avoid(@host, context.now, patience.limit)
   to = context.catalog[@task.work].host_after(@host)
   link = Link { parent, slot: @slot }
   out.events.push(:failover(Failover { link, task: @task, from: @host, to }))

@@ -73,7 +73,7 @@ pub fn Attempt.advance(
   }
 
   if edit @child is some(child) and child.is_overdue(context.now) {
-    child.fail_over(@id, context, edit out)
+    child.fail_over(@id, context, edit placement, edit out)
     @next_heartbeat = context.now
   }
 

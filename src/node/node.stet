@@ -105,6 +105,7 @@ pub fn Node.receive(edit self, envelope: Envelope, now: Time, edit out: Outbox) 
     out.has_only_added(old out, (to, message) => @may_send(to, message, now))
   }
 
+  if @timing.failover is not none { @placement.hear_from(envelope.sender, now) }
   if @restarts.learn(envelope.sender, envelope.restart) { @find_orphans(now, edit out) }
 
   match envelope.message {

@@ -2,6 +2,9 @@
 import ./protocol { CallId, NodeName, Offer, Restarts, Task, Time }
 import ./work { Hosts }
 
+// How many failover times a host is skipped for, after a caller has given up on it.
+const skipped_failover_times = 10
+
 type Offers = Map<Task, Map<CallId, Offer>>
 
 pub type Placement {
@@ -10,15 +13,35 @@ pub type Placement {
   // Their later offers. Most crossed the request that adopted them, so these are a last resort.
   repeats: Offers,
   turns: Map<Text, Size>,  // For each kind of work, the position of the host that's next.
+  skipped_until: Map<NodeName, Time>,
+  heard_at: Map<NodeName, Time>,
 }
 
 pub fn Placement.new() -> Placement {
-  Placement { offers: Map(), taken: Set(), repeats: Map(), turns: Map() }
+  Placement {
+    offers: Map(),
+    taken: Set(),
+    repeats: Map(),
+    turns: Map(),
+    skipped_until: Map(),
+    heard_at: Map(),
+  }
 }
 
 pub fn Placement.add_offer(edit self, offer: Offer) {
   edit offers = if @taken.has(offer.orphan) { @repeats } else { @offers }
   offers.get_or_insert(offer.task, Map())[offer.orphan] = offer
+}
+
+// A message in the same millisecond counts as coming afterward, whichever was handled first.
+pub fn Placement.avoid(edit self, host: NodeName, now: Time, failover: Duration) {
+  if @heard_at.get(host) == now { return }
+  @skipped_until[host] = now + failover * skipped_failover_times
+}
+
+pub fn Placement.hear_from(edit self, host: NodeName, now: Time) {
+  @skipped_until.swap_remove(host)
+  @heard_at[host] = now
 }
 
 // Prefers a node that has offered an orphan for the task, and otherwise takes the hosts in turn.
@@ -35,9 +58,20 @@ pub fn Placement.choose(
     if not restarts.has_killed(orphan) { return orphan.node }
   }
 
-  turn = @turns.get(task.work) else 0
+  turn = @first_not_skipped(hosts, @turns.get(task.work) else 0, now)
   @turns[task.work] = (turn + 1) % hosts.size
   hosts[turn]
+}
+
+// If all the hosts would be skipped, none is.
+fn Placement.first_not_skipped(self, hosts: Hosts, turn: Size, now: Time) -> Size {
+  for step in 0..hosts.size {
+    position = (turn + step) % hosts.size
+    is_skipped = @skipped_until.get(hosts[position]) is some(until) and now < until
+    if not is_skipped { return position }
+  }
+
+  turn
 }
 
 fn Placement.take_offer(edit self, task: Task, deadline: Time, now: Time) -> CallId? {

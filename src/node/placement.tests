@@ -61,3 +61,35 @@ test "an offer that's repeated after it was taken still beats a turn" {
   expect placement.choose(task("scan"), 1s, hosts, Restarts(), 30ms) == "db3"
   expect placement.choose(task("scan"), 1s, hosts, Restarts(), 30ms) == "db1"
 }
+
+fn Placement.next_hosts(edit self, count: Int, now: Time) -> Text {
+  List.filled_by(count, _ => @choose(task("scan"), 9s, hosts, Restarts(), now)).join(" ")
+}
+
+test "a silent host is skipped for ten failover times, and the turn goes on from the one chosen" {
+  var placement = Placement()
+  placement.avoid("db1", 100ms, 150ms)
+  expect placement.next_hosts(3, 1599ms) == "db2 db3 db2"
+  expect placement.next_hosts(3, 1600ms) == "db3 db1 db2"
+}
+
+test "a message from a silent host ends that, even if it comes as the caller gives up" {
+  var placement = Placement()
+  (heard_at, expected) = each((99ms, "db2"), (100ms, "db1"))
+  placement.hear_from("db1", heard_at)
+  placement.avoid("db1", 100ms, 150ms)
+  placement.avoid("db3", 100ms, 150ms)
+  expect placement.next_hosts(1, 100ms) == expected
+
+  placement.hear_from("db3", 101ms)
+  expect placement.next_hosts(2, 101ms).contains("db3")
+}
+
+test "no host is skipped if all would be, or for an offer" {
+  var placement = with_offer_from_db3()
+  placement.avoid("db3", 0ms, 150ms)
+  expect placement.next_hosts(1, 0ms) == "db3"
+
+  for host in hosts { placement.avoid(host, 0ms, 150ms) }
+  expect placement.next_hosts(4, 0ms) == "db1 db2 db3 db1"
+}

@@ -86,3 +86,22 @@ test "an orphan doesn't fail over, and counts afresh from its adoption" {
 
   expect log.story() == "db1 to db2 517, done 923"
 }
+
+test "later jobs skip the silent host until it's heard from, but a failover doesn't" {
+  jobs = [300, 310, 1010].map(ms => "at {ms}ms job web scan within 2s").join("; ")
+  outage = "{scan_job}; failover 150ms; at 0ms crash db1; {jobs}"
+  expect run(outage).story() == "db1 to db2 150, done 554, done 704, done 714, done 1414"
+  expect run("{outage}; at 800ms restart db1; at 900ms crash db1")
+    .story()
+    .ends_with("done 714, db1 to db2 1160, done 1564")
+  expect run("{outage}; at 1000ms crash db2").story().contains("done 714, db2 to db1 1160")
+}
+
+test "a failover doesn't move the turn" {
+  log = run("""
+    nodes web db1 db2 db3; failover 150ms; work scan on db1 db2 db3; at 0ms crash db1
+    at 0ms job web scan within 1s; at 200ms crash db2; at 200ms job web scan within 1s
+    """)
+
+  expect log.story() == "db1 to db2 150, done 154, db2 to db3 350, done 354"
+}
