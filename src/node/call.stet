@@ -220,7 +220,7 @@ fn Call.start_child(
   cutoff = invocation.timeout.map(timeout => now + timeout)
   hosts = context.catalog[task.work].hosts
   deadline = child_deadline(@deadline(), cutoff)
-  host = placement.choose(task, deadline, hosts, context.restarts, now)
+  host = placement.choose(task, deadline, hosts, context.restarts, now, @custody.predecessors)
   @children.push(Child(@children.size, host, task, cutoff, patience_for(task, context)))
   @next_heartbeat = now
   deadline
@@ -296,7 +296,8 @@ pub spec fn Call.may_send(self, to: NodeName, message: Message) -> Bool {
       and reply.call == @id
       and reply.outcome == @outcome
     :offer(offer) => @custody.is_orphan()
-      and to == own.link.parent.node
+      and offer.parent_post == if to == own.link.parent.node { none } else { own.caller?.post }
+      and (to == own.link.parent.node or own.caller is not none)
       and offer.orphan == @id
       and offer.task == own.task
     :release(_) => @is_own_release(message)
@@ -307,24 +308,39 @@ pub spec fn Call.may_send(self, to: NodeName, message: Message) -> Bool {
 // Any message may be lost, so the call repeats whichever suits its state until that changes.
 fn Call.send_heartbeat(edit self, context: Context, edit out: Outbox) {
   claim out.has_only_added(old out, (to, message) => @may_send(to, message))
-  claim if @custody.is_orphan() or @outcome is not none {
+  claim if @custody.is_orphan() and @custody.request.caller is not none {
+    out.messages.size > old out.messages.size
+  } else if @custody.is_orphan() or @outcome is not none {
     out.messages.size == old out.messages.size + 1
   }
 
-  Request { link, task, deadline, .. } = @custody.request
+  link = @custody.request.link
   if @custody.grace_end is some(grace_end) {
-    out.send(link.parent.node, :offer(Offer { orphan: @id, link, task, deadline, grace_end }))
+    @send_offers(grace_end, context, edit out)
   } else if @outcome is some(outcome) {
     reply = @custody.publish(@id, outcome, context.restarts, context.now)
       else panic("a call that has just passed its review may publish")
     out.send(link.parent.node, :reply(reply))
     out.record(@id, :published(link.parent))
   } else {
-    parent = @custody.as_parent(@id)
+    parent = @custody.as_parent(@id, context.timing.failover is not none)
     for edit child in @children {
       if not child.is_pending() { continue }
       request = child.next_request(parent)
       out.send(child.host, :request(request))
+    }
+  }
+}
+
+fn Call.send_offers(self, grace_end: Time, context: Context, edit out: Outbox) {
+  Request { link, task, deadline, .. } = @custody.request
+  offer = Offer { orphan: @id, link, task, deadline, grace_end }
+  out.send(link.parent.node, :offer(offer))
+
+  caller = @custody.request.caller else return
+  for host in Set.of(context.catalog[caller.work].hosts) {
+    if host != link.parent.node {
+      out.send(host, :offer(Offer { ..offer, parent_post: caller.post }))
     }
   }
 }

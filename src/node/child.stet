@@ -3,9 +3,16 @@ import ./context { Context }
 import ./effects { Failover, Outbox }
 import ./placement { Placement }
 import ./protocol { Acknowledgment, CallId, Link, NodeName, Request, Task, Time }
+import ./succession { Caller }
 
 // What a caller hands down to its children.
-pub data Parent { id: CallId, ancestors: List<CallId>, deadline: Time, lease_end: Time }
+pub data Parent {
+  id: CallId,
+  ancestors: List<CallId>,
+  deadline: Time,
+  lease_end: Time,
+  caller: Frozen<Caller>? = none,
+}
 
 // A caller gives up on a host that's silent for `limit`, counted from `since`.
 pub data Patience { limit: Duration, since: Time }
@@ -23,6 +30,9 @@ pub type Child {
   pub readonly task: Task,
   cutoff: Time?,  // When the child's own timeout ends, if it has one.
   patience: Patience?,
+  failovers: Int = 0,
+  acknowledged: List<CallId> = [],  // The calls that have been heard from, on any host.
+  abandoned: List<CallId> = [],     // Those that had been heard from by the last failover.
   requests_sent: Int,
   pub result: u32?,
 }
@@ -65,7 +75,9 @@ pub fn Child.restart_patience(edit self, now: Time) {
 }
 
 pub fn Child.on_acknowledgment(edit self, acknowledgment: Acknowledgment, now: Time) {
-  if @is_asking(acknowledgment.call.node, now) { @restart_patience(now) }
+  if not @is_asking(acknowledgment.call.node, now) { return }
+  @acknowledged.push_unique(acknowledgment.call)
+  @restart_patience(now)
 }
 
 // Moves to the next host, to which the caller has to send a request at once. The old host isn't
@@ -83,6 +95,8 @@ pub fn Child.fail_over(
   link = Link { parent, slot: @slot }
   out.events.push(:failover(Failover { link, task: @task, from: @host, to }))
   @host = to
+  @failovers += 1
+  @abandoned = @acknowledged
   @restart_patience(context.now)
 }
 
@@ -102,5 +116,8 @@ pub fn Child.next_request(edit self, parent: Parent) -> Request {
     deadline: @deadline(parent.deadline),
     lease_end: parent.lease_end,
     sequence: @requests_sent,
+    failovers: @failovers,
+    abandoned: @abandoned,
+    caller: parent.caller,
   }
 }

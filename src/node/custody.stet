@@ -1,22 +1,25 @@
 // Decides whose child a call is: when it's an orphan, who may adopt it, and when it may publish.
 import ./child { Parent }
 import ./protocol { CallId, Link, NodeName, Outcome, Request, Restarts, Time }
+import ./succession { Caller, Post, Predecessors, is_from_replacement }
 
 pub type Cause = caller_restarted | ancestor_restarted(NodeName) | lease_expired
 
 // A call's tie to its one current parent.
 pub type Custody {
-  pub readonly request: Request,  // This is the latest that was accepted.
-  pub readonly grace_end: Time?,  // Only an orphan has one.
+  pub readonly request: Request,            // This is the latest that was accepted.
+  pub readonly grace_end: Time?,            // Only an orphan has one.
+  pub readonly predecessors: Predecessors,  // The calls that it replaces, under any of its parents.
 }
   claim every method { @request.task == old @request.task }
   // Descendants hear of a change late or never, so an earlier deadline would leave theirs too late.
   claim every method { @request.deadline >= old @request.deadline }
-  // A call is never taken from a parent that may still be alive.
+  // A call is taken only from a parent that has died or been given up on.
   claim every method {
     @request.link == old @request.link
       or (@request.link.parent.node == old @request.link.parent.node
         and @request.link.parent.restart > old @request.link.parent.restart)
+      or is_from_replacement(@request, old @request)
   }
   claim every method except [adopt] {
     @request.link == old @request.link and (old @grace_end is none or @grace_end == old @grace_end)
@@ -42,7 +45,11 @@ pub fn is_live(request: Request, restarts: Restarts, now: Time) -> Bool {
   now < request.deadline and orphan_cause(request, restarts, now) is none
 }
 
-pub fn Custody.new(take request: Request) -> Custody { Custody { request, grace_end: none } }
+pub fn Custody.new(take request: Request) -> Custody {
+  var predecessors = Predecessors()
+  predecessors.learn(request)
+  Custody { request, grace_end: none, predecessors }
+}
 
 pub fn Custody.is_orphan(self) -> Bool { @grace_end is not none }
 
@@ -100,15 +107,19 @@ pub fn Custody.renew(edit self, request: Request, restarts: Restarts, now: Time)
   if @is_orphan() or not is_repeat(request, @request) { return false }
   if not @can_serve(request, restarts, now) { return false }
   @request = request
+  @predecessors.learn(request)
   true
 }
 
-// An orphan can go to its caller's node after a restart, or back to the parent that it had.
+// An orphan can go to its caller's node after a restart, to its parent's replacement, or back to
+// the parent that it had.
 pub fn Custody.can_adopt(self, request: Request, restarts: Restarts, now: Time) -> Bool {
   grace_end = @grace_end else return false
   now < grace_end
     and @can_serve(request, restarts, now)
-    and (is_repeat(request, @request) or is_successor(request.link.parent, @request.link.parent))
+    and (is_repeat(request, @request)
+      or is_successor(request.link.parent, @request.link.parent)
+      or is_from_replacement(request, @request))
 }
 
 pub fn Custody.adopt(edit self, request: Request, restarts: Restarts, now: Time) -> Bool {
@@ -133,17 +144,24 @@ pub fn Custody.adopt(edit self, request: Request, restarts: Restarts, now: Time)
 
   if not @can_adopt(request, restarts, now) { return false }
   @request = request
+  @predecessors.learn(request)
   @grace_end = none
   true
 }
 
 // What the call `id`, which is held in this custody, hands down to its own children.
-pub fn Custody.as_parent(self, id: CallId) -> Parent {
+pub fn Custody.as_parent(self, id: CallId, has_failover: Bool = false) -> Parent {
   claim result.deadline <= @request.deadline and result.lease_end <= @request.lease_end
 
   var ancestors = copy @request.ancestors
   ancestors.push(@request.link.parent)
-  Parent { id, ancestors, deadline: @request.deadline, lease_end: @request.lease_end }
+  caller = if has_failover { Frozen.of(@as_caller()) } else { none }
+  Parent { id, ancestors, deadline: @request.deadline, lease_end: @request.lease_end, caller }
+}
+
+fn Custody.as_caller(self) -> Caller {
+  post = Post { link: @request.link, failovers: @request.failovers }
+  Caller { work: @request.task.work, post, predecessors: @predecessors }
 }
 
 // A published result. Only this module can make one, so every result passes through `publish`.

@@ -6,6 +6,7 @@ import ./effects { Envelope, Message, Outbox }
 import ./job { Attempt, Job }
 import ./placement { Placement }
 import ./protocol { Acknowledgment, CallId, Link, NodeName, Offer, Request, Restarts, Task, Time }
+import ./succession { is_from_replacement }
 import ./tombstones { Tombstones }
 import ./work { Catalog }
 
@@ -33,6 +34,8 @@ pub type Node {
   by_link: Map<Link, CallId> = Map(),
   // The orphans of each restarted caller, by task and in order of deadline. Some may have ended.
   adoptable: Map<(NodeName, Task), List<CallId>> = Map(),
+  // With failover on, the running calls. A replacement's request looks among them for an orphan.
+  by_task: Map<Task, Set<CallId>> = Map(),
   alarms: Map<CallId, Time> = Map(),
 }
   // Links and calls pair off, so only its current parent can reach a call.
@@ -157,7 +160,11 @@ pub fn Node.wake(edit self, id: CallId, now: Time, edit out: Outbox) {
 }
 
 fn Node.forget(edit self, id: CallId) {
-  if @calls.swap_remove(id) is some(call) { @by_link.swap_remove(call.custody.request.link) }
+  if @calls.swap_remove(id) is some(call) {
+    @by_link.swap_remove(call.custody.request.link)
+    if edit @by_task.get(call.custody.request.task) is some(ids) { ids.swap_remove(id) }
+  }
+
   @attempts.swap_remove(id)
   @alarms.swap_remove(id)
 }
@@ -230,6 +237,24 @@ fn Node.take_orphan(edit self, request: Request, now: Time) -> CallId? {
   orphans.remove(index)
 }
 
+// Finds an orphan of a call that the request's sender replaces, with the latest deadline that fits.
+fn Node.inherited_orphan(self, request: Request, now: Time) -> CallId? {
+  claim if result is some(id) {
+    @calls.get(id) is some(call) and call.custody.can_adopt(request, @restarts, now)
+  }
+
+  caller = try request.caller
+  if caller.predecessors.is_empty() { return none }
+  orphans = (try @by_task.get(request.task)).filter_map(id => {
+    custody = @calls[id].custody
+    fits =
+      custody.can_adopt(request, @restarts, now) and is_from_replacement(request, custody.request)
+    if fits { id } else { none }
+  })
+
+  orphans.max_by(id => @calls[id].custody.request.deadline)
+}
+
 fn Node.on_request(edit self, request: Request, now: Time, edit out: Outbox) {
   claim @has_asked_for_alarms(old self, out) and out.has_alarms_of(old out)
   claim out.has_only_added(old out, (to, message) => @may_send(to, message, now))
@@ -257,6 +282,7 @@ fn Node.on_request(edit self, request: Request, now: Time, edit out: Outbox) {
   if @released.has(request.link) or not is_live(request, @restarts, now) { return }
 
   id = @by_link.get(request.link)
+    else @inherited_orphan(request, now)
     else @take_orphan(request, now)
     else return @start_call(request, now, edit out)
   @pass_request(id, request, now, edit out)
@@ -268,6 +294,7 @@ fn Node.start_call(edit self, request: Request, now: Time, edit out: Outbox) {
   id = @new_id()
   @calls[id] = Call.start(id, request, now, edit out)
   @by_link[request.link] = id
+  if @timing.failover is not none { @by_task.get_or_insert(request.task, Set()).add(id) }
   @acknowledge(id, request.link, edit out)
   @wake(id, now, edit out)
 }
@@ -323,7 +350,12 @@ fn Node.on_reply(edit self, reply: Reply, now: Time, edit out: Outbox) {
 }
 
 fn Node.on_offer(edit self, offer: Offer, edit out: Outbox) {
-  if @restarts.has_killed(offer.link.parent) { return @placement.add_offer(offer) }
+  // Only the parent's own node can tell that an orphan is unwanted.
+  is_for_replacement = offer.parent_post is not none
+  if is_for_replacement or @restarts.has_killed(offer.link.parent) {
+    return @placement.add_offer(offer)
+  }
+
   @release_if_unwanted(offer.link, offer.orphan.node, edit out)
 }
 

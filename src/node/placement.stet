@@ -1,5 +1,6 @@
 // Chooses the node that a new child is sent to.
 import ./protocol { CallId, NodeName, Offer, Restarts, Task, Time }
+import ./succession { Predecessors }
 import ./work { Hosts }
 
 // How many failover times a host is skipped for, after a caller has given up on it.
@@ -53,8 +54,9 @@ pub fn Placement.choose(
   hosts: Hosts,
   restarts: Restarts,
   now: Time,
+  replaced: Predecessors = Predecessors(),  // The calls that the caller replaces.
 ) -> NodeName {
-  while @take_offer(task, deadline, now) is some(orphan) {
+  while @take_offer(task, deadline, replaced, now) is some(orphan) {
     if not restarts.has_killed(orphan) { return orphan.node }
   }
 
@@ -74,21 +76,37 @@ fn Placement.first_not_skipped(self, hosts: Hosts, turn: Size, now: Time) -> Siz
   turn
 }
 
-fn Placement.take_offer(edit self, task: Task, deadline: Time, now: Time) -> CallId? {
-  orphan = take_best(edit @offers, task, deadline, now)
-    else take_best(edit @repeats, task, deadline, now)
+fn Placement.take_offer(
+  edit self,
+  task: Task,
+  deadline: Time,
+  replaced: Predecessors,
+  now: Time,
+) -> CallId? {
+  orphan = take_best(edit @offers, task, deadline, replaced, now)
+    else take_best(edit @repeats, task, deadline, replaced, now)
     else return none
   @taken.add(orphan)
   orphan
 }
 
-// The latest deadline that fits is taken, which leaves the others for more urgent callers.
-fn take_best(edit by_task: Offers, task: Task, deadline: Time, now: Time) -> CallId? {
+// An orphan that only this caller may adopt comes first, and then the latest deadline that fits.
+// That leaves the others for the callers that have less choice.
+fn rank(offer: Offer) -> (Bool, Time) { (offer.parent_post is not none, offer.deadline) }
+
+fn take_best(
+  edit by_task: Offers,
+  task: Task,
+  deadline: Time,
+  replaced: Predecessors,
+  now: Time,
+) -> CallId? {
   edit offers = by_task.get(task) else return none
   offers.retain((_, offer) => now < min(offer.grace_end, offer.deadline))
   var best: Offer? = none
   for _, offer in offers {
-    is_better = if best is some(other) { offer.deadline > other.deadline } else { true }
+    if offer.parent_post is some(post) and not replaced.has(offer.link.parent, post) { continue }
+    is_better = if best is some(other) { rank(offer) > rank(other) } else { true }
     if offer.deadline <= deadline and is_better { best = offer }
   }
 

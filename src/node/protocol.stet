@@ -1,4 +1,5 @@
 // What nodes say to each other, and the names that they use for calls.
+import ./succession { Caller, Post }
 
 pub type NodeName = Text
 
@@ -31,7 +32,10 @@ pub data Request {
   task: Task,
   deadline: Time,
   lease_end: Time,  // The call is an orphan from then on, unless a later request comes.
-  sequence: Int,    // This orders a link's requests, which may overtake each other.
+  sequence: Int,  // This orders a link's requests, which may overtake each other.
+  failovers: Int = 0,  // How often the caller has given up on a host for this link.
+  abandoned: List<CallId> = [],  // The calls on those hosts that it knows by name.
+  caller: Frozen<Caller>? = none,  // Only a call says this, and only with failover on.
 }
 
 // Says that a request started, renewed or adopted a call. It's only sent with failover on.
@@ -40,8 +44,16 @@ pub data Acknowledgment { call: CallId, link: Link }
 // A call times out when one of its children misses its deadline.
 pub type Outcome = value(u32) | timed_out
 
-// Tells the node of an orphan's last parent that the orphan can be adopted.
-pub data Offer { orphan: CallId, link: Link, task: Task, deadline: Time, grace_end: Time }
+// Tells the node of an orphan's last parent that the orphan can be adopted. With failover on, it
+// also goes to the other hosts of the parent's work, where it's only for the parent's replacement.
+pub data Offer {
+  orphan: CallId,
+  link: Link,
+  task: Task,
+  deadline: Time,
+  grace_end: Time,
+  parent_post: Post? = none,  // Only an offer to one of those other hosts has it.
+}
 
 // The highest restart number that a node has heard from each node.
 pub type Restarts { latest: Map<NodeName, Int> }

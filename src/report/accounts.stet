@@ -71,12 +71,15 @@ fn useful_calls(history: History) -> Map<CallId, Time> {
   useful
 }
 
-// An adoption that came after the collector had the call's value did nothing for that collector.
+// An adoption that came after the collector had the call's value did nothing for that collector,
+// and nor did one by another parent while the value was on its way.
 fn last_adoption(call: CallRecord, collector: CallId) -> Time {
   collection = call.events.find_where(((_, event)) => event == :collected(collector))
     else panic("a call's inputs are the calls that it collected")
-  (time, _) =
-    call.events[..collection].last_where(((_, event)) => event is :adopted(_)) else return 0s
+  (time, _) = call.events[..collection].last_where(((_, event)) => {
+    event is :adopted(request) and request.link.parent == collector
+  }) else return 0s
+
   time
 }
 

@@ -70,13 +70,12 @@ fn History.add(edit self, id: CallId, time: Time, event: CallEvent) {
   }
 
   edit call = @calls[id]
-  call.events.push((time, event))
   match event {
     :computing(duration) => call.computing.push(Span { start: time, end: time + duration })
     :orphaned(_, _) => call.standing = :orphan
     :adopted(request) => {
       parent = request.link.parent
-      if parent != call.parent { @children.get_or_insert(parent, []).push(id) }
+      if not call.has_had_parent(parent) { @children.get_or_insert(parent, []).push(id) }
       call.parent = parent
       call.standing = :adopted
     }
@@ -93,6 +92,15 @@ fn History.add(edit self, id: CallId, time: Time, event: CallEvent) {
     }
     :started(_) | :extended(_) | :published(_) => {}
   }
+
+  call.events.push((time, event))
+}
+
+// A call can go back to an earlier parent, if the caller above comes round to that one again.
+fn CallRecord.has_had_parent(self, parent: CallId) -> Bool {
+  parent == @parent or @events.any(((_, event)) => {
+    event is :started(request) | :adopted(request) and request.link.parent == parent
+  })
 }
 
 fn CallRecord.stop_computing(edit self, time: Time) {

@@ -205,3 +205,15 @@ test "the totals count failovers just before messages, if failover is on" {
   expect rows.join("; ").contains("; Failovers {count}; Messages ")
   expect not report_of(job).contains("Failovers")
 }
+
+test "a call that goes to a replacement and back is drawn once, and its work counts as saved" {
+  report = report_of(
+    "nodes api1 api2; failover 150ms; work page on api1 api2; call slow; work slow on db; "
+      + "compute 1s; at 0ms job web page within 2s; "
+      + "at 110ms split api1; at 300ms crash api2; at 300ms heal"
+  )
+
+  expect report.count("db.0#1 slow(): ") == 2
+  expect report.contains("db.0#1 slow(): 1000ms useful, 433ms of it saved")
+  expect report.contains("db.0#1 slow(): adopted, see api1.0#1")
+}

@@ -1,4 +1,5 @@
 // Runs of callers that give up on their hosts.
+import /src/node/protocol { CallId }
 import ./parse { parse }
 import ./simulation { Trace }
 
@@ -104,4 +105,85 @@ test "a failover doesn't move the turn" {
     """)
 
   expect log.story() == "db1 to db2 150, done 154, db2 to db3 350, done 354"
+}
+
+// Lists each adoption by a new parent.
+fn Trace.handovers(self) -> Text {
+  var parents = Map<CallId, CallId>(), found = List<Text>()
+  for (time, entry) in @entries {
+    :event(:call(id, :started(request) | :adopted(request))) = entry else continue
+    parent = request.link.parent
+    if parents.put(id, parent) is some(last) and last != parent {
+      found.push("{id} to {parent} {time.ms()}")
+    }
+  }
+
+  found.join(", ")
+}
+
+// The page starts on api1. Its query starts on db2 at 24ms, as db1's turn on api1 has been used.
+const pages = """
+  nodes web api1 api2 api3 db1 db2; failover 150ms
+  work page on api1 api2 api3; compute 20ms; call query ann
+  work query $user on db1 db2; compute 800ms
+  at 0ms job api1 query other within 1ms
+  at 0ms job web page within 2s
+  """
+
+test "a replacement goes to the old call's orphan, and adopts it" {
+  log = run("{pages}; at 110ms {each("crash", "split")} api1")
+  expect log.handovers() == "db2.0#1 to api2.0#1 278"
+  expect log.story() == "timed out 1, api1 to api2 254, done 828"
+}
+
+test "a replacement adopts from a call that was never heard from, or from two hosts ago" {
+  quick = pages.replace("compute 20ms; ", "")
+  expect run("{quick}; at 3ms split api1 db2; at 5ms heal; at 5ms crash api1").handovers()
+    == "db2.0#1 to api2.0#1 154"
+  expect run("{pages}; at 110ms crash api1; at 110ms crash api2").handovers()
+    == "db2.0#1 to api3.0#1 428"
+}
+
+test "other calls on the replacement's host don't adopt its orphan, or go to its node" {
+  other = "work other on api2; call query ann; at 210ms job web other within 2s"
+  log = run(
+    "{pages}; {other}; at 110ms crash api1; {each("", "at 120ms restart api1; at 130ms crash api1")}"
+  )
+  expect log.handovers() == "db2.0#1 to api2.0#2 278"
+  expect log.entries.any(((_, entry)) => {
+    entry is :event(:call(id, :started(request)))
+      and id.node == "db1"
+      and request.link.parent.node == "api2"
+  })
+}
+
+test "a replacement doesn't adopt for other arguments, or after the grace period" {
+  scenario = each(pages.replace("query ann", "query $now"), "{pages}; grace 78ms")
+  expect run("{scenario}; at 110ms crash api1").handovers() == ""
+}
+
+test "a replacement that has been adopted itself still adopts the old call's orphan" {
+  log = run(
+    "{pages.replace("20ms", "100ms")}; at 110ms crash api1; at 260ms crash web; at 260ms restart web"
+  )
+  expect log.handovers() == "api2.0#1 to web.1#1 287, db2.0#1 to api2.0#1 358"
+}
+
+test "a replacement adopts an orphan that never heard of its old parent's adoption" {
+  log = run("""
+    {pages}; at 110ms split db2; at 110ms crash web; at 120ms restart web
+    at 160ms crash api1; at 170ms heal
+    """)
+
+  expect log.handovers() == "api1.0#2 to web.1#1 147, db2.0#1 to api2.0#1 323"
+}
+
+test "a call that's taken back replaces its own replacement" {
+  log = run("""
+    {pages.replace("on api1 api2 api3", "on api1 api2")}
+    at 110ms split api1; at 300ms crash api2; at 300ms heal
+    """)
+
+  expect log.handovers() == "db2.0#1 to api2.0#1 278, db2.0#1 to api1.0#2 437"
+  expect log.story() == "timed out 1, api1 to api2 254, api2 to api1 433, done 828"
 }
