@@ -132,16 +132,18 @@ fn check_figures(text: Str) {
 }
 
 test "the report counts each millisecond once, in generated scenarios" (seed: Int) {
-  check_figures(generate(Shape { seed, nodes: 3, jobs: 4, faults: 5 }))
+  text = generate(Shape { seed, nodes: 3, jobs: 4, faults: 5 })
+  for setting in ["", "failover 100ms"] { check_figures(text + setting) }
 }
 
 test "the report counts each millisecond once, in odd scenarios" (seed: Int) {
-  check_figures(odd_scenario(seed))
+  for has_failover in [false, true] { check_figures(odd_scenario(seed, has_failover)) }
 }
 
 test "the report counts each millisecond once, in the first odd scenarios" {
   set_time_limit(120s)
-  for seed in 0..500 { check_figures(odd_scenario(seed)) }
+  has_failover = each(false, true)
+  for seed in 0..500 { check_figures(odd_scenario(seed, has_failover)) }
 }
 
 test "the report mentions a result once, and once more for each adoption that it's sent after" (

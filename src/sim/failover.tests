@@ -1,10 +1,17 @@
 // Runs of callers that give up on their hosts.
 import /src/node/protocol { CallId }
+import ./audit { audit }
+import ./odd_scenarios { odd_scenario }
 import ./parse { parse }
 import ./simulation { Trace }
 
-// The lines may be joined by semicolons.
-fn run(lines: Str) -> Trace { simulation.run(parse(lines.replace("; ", "\n"))) }
+// Runs a scenario before the observer. Its lines may be joined by semicolons.
+fn run(lines: Str) -> Trace {
+  scenario = parse(lines.replace("; ", "\n"))
+  log = simulation.run(scenario)
+  audit(scenario, log)
+  log
+}
 
 // Lists the failovers and the jobs' answers, with their times.
 fn Trace.story(self) -> Text {
@@ -186,4 +193,22 @@ test "a call that's taken back replaces its own replacement" {
 
   expect log.handovers() == "db2.0#1 to api2.0#1 278, db2.0#1 to api1.0#2 437"
   expect log.story() == "timed out 1, api1 to api2 254, api2 to api1 433, done 828"
+}
+
+test "the rules hold in odd scenarios with failover" (seed: Int) {
+  _ = run(odd_scenario(seed, has_failover: true))
+}
+
+test "the rules hold in the first odd scenarios with failover" {
+  set_time_limit(120s)
+  for seed in 0..1000 { _ = run(odd_scenario(seed, has_failover: true)) }
+}
+
+test "with no faults, loss or warnings, nobody gives up" (seed: Int) {
+  var scenario = parse(odd_scenario(seed))
+  scenario.actions.retain(((_, action)) => action is :submit(_))
+  scenario.conditions.loss = 0
+  scenario.timing.lease = scenario.renewal_time() + 1ms
+  scenario.timing.failover = max(scenario.timing.lease, scenario.acknowledgment_time() + 1ms)
+  expect not simulation.run(scenario).entries.any(((_, entry)) => entry is :event(:failover(_)))
 }

@@ -3,10 +3,16 @@
 // moment.
 import random { Rng }
 
-type Writer { rng: Rng, tick_ms: Int, nodes: List<Text>, parameter_counts: List<Int> }
+type Writer {
+  rng: Rng,
+  tick_ms: Int,
+  nodes: List<Text>,
+  parameter_counts: List<Int>,
+  heartbeat: Int = 0,
+}
 
 // The text can be given to the `run` command, to look into a failure.
-pub fn odd_scenario(seed: Int) -> Text {
+pub fn odd_scenario(seed: Int, has_failover: Bool = false) -> Text {
   var rng = random.new(seed)
   tick_ms = [1, 3, 10][rng.below(3)]
   nodes = List.filled_by(rng.between(1, 5), index => "n{index}")
@@ -16,7 +22,8 @@ pub fn odd_scenario(seed: Int) -> Text {
   var text = "nodes {nodes.join(" ")}\nseed {seed}\n{writer.settings()}"
   for level in 0..parameter_counts.size { text.add(writer.work(level)) }
   for _ in 0..writer.rng.between(1, 4) { text.add(writer.job()) }
-  text + writer.faults()
+  text.add(writer.faults())
+  if has_failover { text + writer.failover() } else { text }
 }
 
 fn Writer.pick<T: Copy>(edit self, choices: [T]) -> T { choices[@rng.below(choices.size)] }
@@ -30,13 +37,13 @@ fn Writer.some_nodes(edit self) -> Text {
 
 // The lease may be too short for the latency, and the grace period may outlast every deadline.
 fn Writer.settings(edit self) -> Text {
-  heartbeat = @rng.between(2, 6)
-  lease = heartbeat + @pick([1, 3, 10, 15, 40, 40])
+  @heartbeat = @rng.between(2, 6)
+  lease = @heartbeat + @pick([1, 3, 10, 15, 40, 40])
   grace = @pick([0, 1, 10, 20, 40, 40, 1000])
   min_latency = @pick([0, 0, 1, 2])
   max_latency = min_latency + @pick([0, 0, 0, 1, 3, 12])
   """
-    heartbeat {@time(heartbeat)}
+    heartbeat {@time(@heartbeat)}
     lease {@time(lease)}
     grace {@time(grace)}
     latency {@time(min_latency)} to {@time(max_latency)}
@@ -44,6 +51,12 @@ fn Writer.settings(edit self) -> Text {
     duplicates {@pick([0, 0, 30, 100])}%
 
     """
+}
+
+// It may be too short for the lease or the latency.
+fn Writer.failover(edit self) -> Text {
+  ticks = @heartbeat + @pick([1, 3, 5, 10, 15, 40])
+  "failover {@time(ticks)}\n"
 }
 
 // Each kind of work only calls those after it.

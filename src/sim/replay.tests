@@ -2,7 +2,7 @@
 // it started, was orphaned, was adopted, got results and stopped. It calls none of the program's
 // code, so a slip in how a call computes, fills in arguments or makes its result shows up here.
 import /src/node/effects { CallEvent }
-import /src/node/protocol { CallId, Link, Outcome, Request, Task, Time }
+import /src/node/protocol { CallId, Link, Outcome, Task, Time }
 import /src/node/work { Catalog, Invocation, Step }
 import ./simulation { Trace }
 
@@ -14,11 +14,13 @@ pub data Life {
   stopped_at: Time = end_of_time,  // When it finished, or ended unfinished.
   outcome: Outcome? = none,
   link: Link,
+  // For each parent that it sent its result to, its slot and its adoptions when it last did.
+  published: Map<CallId, (Int, List<Time>)> = Map(),
   orphaned_at: List<Time> = [],
   adopted_at: List<Time> = [],
   computed_at: List<Time> = [],
   collected: Map<Int, (Time, CallId)> = Map(),  // By slot.
-  // For each call or attempt that collected its result, the times that it had been adopted by then.
+  // For each call or attempt that collected its result, the adoptions that came before it was sent.
   adopted_before: Map<CallId, List<Time>> = Map(),
   // The rest is worked out.
   busy: List<(Time, Time)> = [],
@@ -33,7 +35,7 @@ pub data Replay {
 }
 
 pub fn replay(catalog: Catalog, log: Trace) -> Replay {
-  var run = Replay {}, requests = List<Request>()
+  var run = Replay {}, requests = List<(Link, Task)>()
   var job_tasks = Map<Int, Task>()
   var attempts = Map<CallId, Int>()
   var job_inputs = Map<Int, (CallId, CallId)>()
@@ -55,10 +57,14 @@ pub fn replay(catalog: Catalog, log: Trace) -> Replay {
           job_inputs[number] = (parent, id)
         }
 
-        if event is :started(request) | :adopted(request) { requests.push(request) }
+        if event is :started(request) | :adopted(request) {
+          requests.push((request.link, request.task))
+        }
+
         run.note(now, id, event)
       }
-      :event(:job(_, :answered(:timed_out))) | :event(:failover(_)) | :fault(_) => {}
+      :event(:failover(failover)) => requests.push((failover.link, failover.task))
+      :event(:job(_, :answered(:timed_out))) | :fault(_) => {}
     }
   }
 
@@ -68,7 +74,7 @@ pub fn replay(catalog: Catalog, log: Trace) -> Replay {
   }
 
   for _, life in run.calls { run.check_outcome(life) }
-  for Request { link, task, .. } in requests {
+  for (link, task) in requests {
     if attempts.get(link.parent) is some(number) {
       expect task == job_tasks[number]
     } else {
@@ -87,7 +93,7 @@ fn Replay.note(edit self, now: Time, id: CallId, event: CallEvent) {
   }
 
   if event is :collected(parent) and @calls.has(parent) {
-    slot = @calls[id].link.slot
+    slot = @calls[id].published[parent].0
     @calls[parent].collected[slot] = (now, id)
   }
 
@@ -104,8 +110,9 @@ fn Replay.note(edit self, now: Time, id: CallId, event: CallEvent) {
       life.stopped_at = now
     }
     :ended(_) => life.stopped_at = min(life.stopped_at, now)
-    :collected(parent) => life.adopted_before[parent] = life.adopted_at
-    :started(_) | :extended(_) | :published(_) => {}
+    :published(parent) => life.published[parent] = (life.link.slot, life.adopted_at)
+    :collected(parent) => life.adopted_before[parent] = life.published[parent].1
+    :started(_) | :extended(_) => {}
   }
 }
 

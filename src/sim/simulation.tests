@@ -227,7 +227,10 @@ test "the rules hold through random crashes and splits" (
   var scenario = parse(generate(Shape { seed, nodes: 2 + extra_nodes, jobs: 6, faults: 6 }))
   scenario.conditions = weather.conditions
   scenario.timing.grace = grace.length
-  audit(scenario, run(scenario))
+  for failover in failover_times {
+    scenario.timing.failover = failover
+    audit(scenario, run(scenario))
+  }
 }
 
 type ExtraNodes = Int where 0 <= it <= 4
@@ -238,6 +241,8 @@ table Grace | length: Duration {
   normal    | 300ms
   long      | 10s
 }
+
+const failover_times: List<Duration?> = [none, 30ms, 120ms]
 
 test "the rules hold in odd scenarios" (seed: Int) {
   scenario = parse(odd_scenario(seed))
