@@ -296,7 +296,7 @@ pub spec fn Call.may_send(self, to: NodeName, message: Message) -> Bool {
       and reply.call == @id
       and reply.outcome == @outcome
     :offer(offer) => @custody.is_orphan()
-      and offer.parent_post == if to == own.link.parent.node { none } else { own.caller?.post }
+      and offer.parent == if to == own.link.parent.node { none } else { own.caller }
       and (to == own.link.parent.node or own.caller is not none)
       and offer.orphan == @id
       and offer.task == own.task
@@ -339,9 +339,7 @@ fn Call.send_offers(self, grace_end: Time, context: Context, edit out: Outbox) {
 
   caller = @custody.request.caller else return
   for host in Set.of(context.catalog[caller.work].hosts) {
-    if host != link.parent.node {
-      out.send(host, :offer(Offer { ..offer, parent_post: caller.post }))
-    }
+    if host != link.parent.node { out.send(host, :offer(Offer { ..offer, parent: caller })) }
   }
 }
 

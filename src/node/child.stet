@@ -31,8 +31,8 @@ pub type Child {
   cutoff: Time?,  // When the child's own timeout ends, if it has one.
   patience: Patience?,
   failovers: Int = 0,
-  acknowledged: List<CallId> = [],  // The calls that have been heard from, on any host.
-  abandoned: List<CallId> = [],     // Those that had been heard from by the last failover.
+  adopted: List<CallId> = [],    // The calls that it's known to have taken from other parents.
+  abandoned: List<CallId> = [],  // Those that it had taken by the last failover.
   requests_sent: Int,
   pub result: u32?,
 }
@@ -76,7 +76,7 @@ pub fn Child.restart_patience(edit self, now: Time) {
 
 pub fn Child.on_acknowledgment(edit self, acknowledgment: Acknowledgment, now: Time) {
   if not @is_asking(acknowledgment.call.node, now) { return }
-  @acknowledged.push_unique(acknowledgment.call)
+  if acknowledgment.has_changed_parent { @adopted.push_unique(acknowledgment.call) }
   @restart_patience(now)
 }
 
@@ -96,7 +96,7 @@ pub fn Child.fail_over(
   out.events.push(:failover(Failover { link, task: @task, from: @host, to }))
   @host = to
   @failovers += 1
-  @abandoned = @acknowledged
+  @abandoned = @adopted
   @restart_patience(context.now)
 }
 

@@ -10,6 +10,7 @@ pub type Custody {
   pub readonly request: Request,            // This is the latest that was accepted.
   pub readonly grace_end: Time?,            // Only an orphan has one.
   pub readonly predecessors: Predecessors,  // The calls that it replaces, under any of its parents.
+  pub readonly has_changed_parent: Bool = false,
 }
   claim every method { @request.task == old @request.task }
   // Descendants hear of a change late or never, so an earlier deadline would leave theirs too late.
@@ -143,6 +144,7 @@ pub fn Custody.adopt(edit self, request: Request, restarts: Restarts, now: Time)
   }
 
   if not @can_adopt(request, restarts, now) { return false }
+  if request.link != @request.link { @has_changed_parent = true }
   @request = request
   @predecessors.learn(request)
   @grace_end = none

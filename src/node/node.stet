@@ -1,7 +1,7 @@
 // A server. It passes each message and alarm to the call or job that it's for.
 import ./call { Call }
 import ./context { Context, Timing }
-import ./custody { Reply, is_live, orphan_cause }
+import ./custody { Custody, Reply, is_live, orphan_cause }
 import ./effects { Envelope, Message, Outbox }
 import ./job { Attempt, Job }
 import ./placement { Placement }
@@ -295,7 +295,7 @@ fn Node.start_call(edit self, request: Request, now: Time, edit out: Outbox) {
   @calls[id] = Call.start(id, request, now, edit out)
   @by_link[request.link] = id
   if @timing.failover is not none { @by_task.get_or_insert(request.task, Set()).add(id) }
-  @acknowledge(id, request.link, edit out)
+  @acknowledge(id, edit out)
   @wake(id, now, edit out)
 }
 
@@ -312,13 +312,15 @@ fn Node.pass_request(edit self, id: CallId, request: Request, now: Time, edit ou
   }
 
   context = Context { now, timing: @timing, catalog: @catalog.value, restarts: @restarts }
-  if call.on_request(request, context, edit out) { @acknowledge(id, request.link, edit out) }
+  if call.on_request(request, context, edit out) { @acknowledge(id, edit out) }
   @wake(id, now, edit out)
 }
 
-fn Node.acknowledge(self, call: CallId, link: Link, edit out: Outbox) {
+fn Node.acknowledge(self, call: CallId, edit out: Outbox) {
   if @timing.failover is none { return }
-  out.send(link.parent.node, :acknowledgment(Acknowledgment { call, link }))
+  Custody { request, has_changed_parent, .. } = @calls[call].custody
+  link = request.link
+  out.send(link.parent.node, :acknowledgment(Acknowledgment { call, link, has_changed_parent }))
 }
 
 // This can only put off a failover, so the caller's alarm will do as it is.
@@ -351,7 +353,7 @@ fn Node.on_reply(edit self, reply: Reply, now: Time, edit out: Outbox) {
 
 fn Node.on_offer(edit self, offer: Offer, edit out: Outbox) {
   // Only the parent's own node can tell that an orphan is unwanted.
-  is_for_replacement = offer.parent_post is not none
+  is_for_replacement = offer.parent is not none
   if is_for_replacement or @restarts.has_killed(offer.link.parent) {
     return @placement.add_offer(offer)
   }

@@ -92,7 +92,7 @@ fn Placement.take_offer(
 
 // An orphan that only this caller may adopt comes first, and then the latest deadline that fits.
 // That leaves the others for the callers that have less choice.
-fn rank(offer: Offer) -> (Bool, Time) { (offer.parent_post is not none, offer.deadline) }
+fn rank(offer: Offer) -> (Bool, Time) { (offer.parent is not none, offer.deadline) }
 
 fn take_best(
   edit by_task: Offers,
@@ -105,7 +105,10 @@ fn take_best(
   offers.retain((_, offer) => now < min(offer.grace_end, offer.deadline))
   var best: Offer? = none
   for _, offer in offers {
-    if offer.parent_post is some(post) and not replaced.has(offer.link.parent, post) { continue }
+    if offer.parent is some(parent) and not replaced.has(offer.link.parent, parent.post) {
+      continue
+    }
+
     is_better = if best is some(other) { rank(offer) > rank(other) } else { true }
     if offer.deadline <= deadline and is_better { best = offer }
   }

@@ -1,5 +1,5 @@
 // What nodes say to each other, and the names that they use for calls.
-import ./succession { Caller, Post }
+import ./succession { Caller }
 
 pub type NodeName = Text
 
@@ -34,12 +34,12 @@ pub data Request {
   lease_end: Time,  // The call is an orphan from then on, unless a later request comes.
   sequence: Int,  // This orders a link's requests, which may overtake each other.
   failovers: Int = 0,  // How often the caller has given up on a host for this link.
-  abandoned: List<CallId> = [],  // The calls on those hosts that it knows by name.
+  abandoned: List<CallId> = [],  // The calls on those hosts that came from other parents.
   caller: Frozen<Caller>? = none,  // Only a call says this, and only with failover on.
 }
 
 // Says that a request started, renewed or adopted a call. It's only sent with failover on.
-pub data Acknowledgment { call: CallId, link: Link }
+pub data Acknowledgment { call: CallId, link: Link, has_changed_parent: Bool }
 
 // A call times out when one of its children misses its deadline.
 pub type Outcome = value(u32) | timed_out
@@ -52,7 +52,7 @@ pub data Offer {
   task: Task,
   deadline: Time,
   grace_end: Time,
-  parent_post: Post? = none,  // Only an offer to one of those other hosts has it.
+  parent: Frozen<Caller>? = none,  // Only an offer to one of those other hosts has it.
 }
 
 // The highest restart number that a node has heard from each node.

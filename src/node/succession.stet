@@ -4,29 +4,31 @@ import ./protocol { CallId, Link, Request }
 // A link between two of its failovers. A call holds the post of the last request that it accepted.
 pub data Post { link: Link, failovers: Int }
 
+fn Post.is_after(self, other: Post) -> Bool { @failovers > other.failovers and @link == other.link }
+
 // The calls that were given up on in a call's favor. Neither way of knowing them would do alone. A
 // caller never learns the name of a call whose acknowledgments were lost, and a child never learns
 // the new post of a parent that was cut off from it before being adopted.
 pub type Predecessors {
-  pub readonly failovers: Map<Link, Int> = Map(),  // It replaces each link's earlier posts.
-  pub readonly names: Set<CallId> = Set(),
+  pub readonly posts: List<Post> = [],  // It replaces the earlier posts of each one's link.
+  pub readonly names: List<CallId> = [],
 }
 
 pub fn Predecessors.new() -> Predecessors { Predecessors {} }
 
-pub fn Predecessors.is_empty(self) -> Bool { @failovers.is_empty() and @names.is_empty() }
+pub fn Predecessors.is_empty(self) -> Bool { @posts.is_empty() }
 
 // Takes in what a request says that the caller has given up on.
 pub fn Predecessors.learn(edit self, request: Request) {
-  if request.failovers > (@failovers.get(request.link) else 0) {
-    @failovers[request.link] = request.failovers
-  }
-
-  @names.extend(request.abandoned)
+  if request.failovers == 0 { return }
+  post = Post { link: request.link, failovers: request.failovers }
+  @posts.retain(known => not post.is_after(known))
+  @posts.push_unique(post)
+  for name in request.abandoned { @names.push_unique(name) }
 }
 
 pub fn Predecessors.has(self, call: CallId, post: Post) -> Bool {
-  @names.has(call) or (@failovers.get(post.link) is some(failovers) and post.failovers < failovers)
+  @names.has(call) or @posts.any(own => own.is_after(post))
 }
 
 // What a call tells its children about itself.

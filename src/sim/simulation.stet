@@ -15,7 +15,8 @@ pub data Trace {
   has_failover: Bool = false,
 }
 
-type Stimulus = action(Action) | delivery(to: NodeName, Envelope) | alarm(CallId)
+// An envelope is boxed because it's large, and the agenda moves its items about.
+type Stimulus = action(Action) | delivery(to: NodeName, Box<Envelope>) | alarm(CallId)
 
 // Things that are due at the same time happen in the order that they were scheduled.
 data Scheduled { time: Time, order: Int, stimulus: Stimulus }
@@ -49,7 +50,7 @@ pub fn run(scenario: Scenario) -> Trace {
     match next.stimulus {
       :action(:submit(submission)) => world.submit(submission)
       :action(:fault(fault)) => world.inject(fault)
-      :delivery(to, envelope) => world.deliver(to, envelope)
+      :delivery(to, envelope) => world.deliver(to, envelope.value)
       :alarm(call) => world.wake(call)
     }
   }
@@ -116,7 +117,7 @@ fn World.dispatch(edit self, sender: NodeName, restart: Int, take out: Outbox) {
   for (to, message) in messages {
     @log.messages_sent += 1
     for delay in @network.transmit(sender, to) {
-      @schedule(@now + delay, :delivery(to, Envelope { sender, restart, message }))
+      @schedule(@now + delay, :delivery(to, Box.of(Envelope { sender, restart, message })))
     }
   }
 }
