@@ -25,6 +25,15 @@ pub type Call {
   // A call can't give itself more time, or change its own parent.
   claim every method except [on_request] { @custody.request == old @custody.request }
   claim every method except [on_request, advance] { @custody == old @custody }
+  // A child's result is taken only from a reply, and its host changes only when that's due.
+  claim every method except [on_reply] {
+    every slot, child in old @children {
+      @children.get(slot) is some(kept) and kept.result == child.result
+    }
+  }
+  claim every method except [advance, fail_over_where_due] {
+    every slot, child in old @children { @children.get(slot)?.host == child.host }
+  }
 
 pub fn Call.start(take id: CallId, request: Request, now: Time, edit out: Outbox) -> Call {
   out.record(id, :started(request))
@@ -47,6 +56,17 @@ pub fn Call.on_request(edit self, request: Request, context: Context, edit out: 
   } else {
     @custody.request.link == old @custody.request.link
       and @custody.grace_end == old @custody.grace_end
+  }
+
+  claim if result { @custody.request == request } else { self == old self }
+
+  // Adoption, and no other request, gives the children's hosts a new failover time.
+  claim if (old @custody).can_adopt(request, context.restarts, context.now) {
+    every child in @children {
+      child.patience is not some(patience) or patience.since == context.now
+    }
+  } else {
+    @children == old @children
   }
 
   deadline = @deadline()
@@ -78,6 +98,17 @@ pub fn Call.on_reply(edit self, reply: Reply, now: Time, edit out: Outbox) {
   claim out.has_only_added(old out, (_, message) => @is_own_release(message))
   claim if @custody.is_orphan() { self == old self }
   claim if @outcome != old @outcome { @has_released_unanswered(out) }
+
+  // It uses one result for each child, and only from the host that it's asking.
+  claim self == old self
+    or ((old @children).get(reply.link.slot) is some(child)
+      and child.result is none
+      and old @outcome is none
+      and reply.call.node == child.host
+      and not child.is_overdue(now))
+  claim every other, child in old @children {
+    other == reply.link.slot or @children.get(other) == child
+  }
 
   slot = reply.link.slot
   if @custody.is_orphan() or not @is_waiting_for(slot) { return }
@@ -122,6 +153,19 @@ pub fn Call.advance(
     == (context.now >= @custody.request.deadline
       or (@custody.grace_end is some(grace_end)
         and (context.now >= grace_end or @outcome == :timed_out)))
+
+  // It gives up on a host only when that's due, and never as an orphan.
+  claim every slot, child in old @children {
+    @children.get(slot)?.host == child.host
+      or (child.is_overdue(context.now) and child.is_pending() and not @custody.is_orphan())
+  }
+
+  // Otherwise it does give up, and is woken in time to.
+  claim if result is some(alarm) and @outcome is none and not @custody.is_orphan() {
+    every child in @children {
+      not child.is_pending() or child.give_up_time() is not some(time) or alarm <= time
+    }
+  }
 
   // An alarm for the present moment would be taken for the one that has just rung, and be lost.
   claim if result is some(alarm) { context.now < alarm <= @custody.expiry() }
@@ -234,6 +278,12 @@ fn Call.fail_over_where_due(
   edit placement: Placement,
   edit out: Outbox,
 ) {
+  proved require context.now < @deadline()  // So there is a later time to give up at.
+  claim every child in @children { not (child.is_pending() and child.is_overdue(context.now)) }
+  claim every slot, child in old @children {
+    @children.get(slot) == child or (child.is_pending() and child.is_overdue(context.now))
+  }
+
   for edit child in @children {
     if child.is_pending() and child.is_overdue(context.now) {
       child.fail_over(@id, context, edit placement, edit out)
@@ -356,14 +406,30 @@ fn Call.first_deadline(self) -> Time {
   first
 }
 
+// When it's next due to give up on a host, or `limit` if that's sooner.
+fn Call.first_failover(self, limit: Time) -> Time {
+  claim result <= limit
+  claim every child in @children {
+    not child.is_pending() or child.give_up_time() is not some(time) or result <= time
+  }
+
+  claim every now: Time {
+    (now < result)
+      == (now < limit
+        and every child in @children { not (child.is_pending() and child.is_overdue(now)) })
+  }
+
+  var first = limit
+  for child in @children {
+    if child.is_pending() and child.give_up_time() is some(time) { first = min(first, time) }
+  }
+
+  first
+}
+
 fn Call.next_alarm(self, now: Time) -> Time {
   custody_end = @custody.grace_end else @custody.request.lease_end
   var alarm = min(@next_heartbeat, min(custody_end, @first_deadline()))
-  if @may_fail_over() {
-    for child in @children {
-      if child.is_pending() and child.give_up_time() is some(time) { alarm = min(alarm, time) }
-    }
-  }
-
+  if @may_fail_over() { alarm = @first_failover(alarm) }
   if @busy_until > now { min(alarm, @busy_until) } else { alarm }
 }

@@ -15,10 +15,16 @@ pub data Parent {
 }
 
 // A caller gives up on a host that's silent for `limit`, counted from `since`.
-pub data Patience { limit: Duration, since: Time }
+pub data Patience { limit: Duration, since: Time } where limit > 0s
 
 // For a child that's first asked for now. There's none if the child can never fail over.
 pub fn patience_for(task: Task, context: Context) -> Patience? {
+  claim if context.timing.failover is some(limit) and context.catalog[task.work].has_replicas() {
+    result is some(patience) and patience.limit == limit and patience.since == context.now
+  } else {
+    result is none
+  }
+
   limit = try context.timing.failover
   if not context.catalog[task.work].has_replicas() { return none }
   Patience { limit, since: context.now }
@@ -29,13 +35,20 @@ pub type Child {
   pub readonly host: NodeName,
   pub readonly task: Task,
   cutoff: Time?,  // When the child's own timeout ends, if it has one.
-  patience: Patience?,
+  pub readonly patience: Patience?,
   failovers: Int = 0,
   adopted: List<CallId> = [],    // The calls that it's known to have taken from other parents.
   abandoned: List<CallId> = [],  // Those that it had taken by the last failover.
   requests_sent: Int,
   pub result: u32?,
 }
+  // Every host is asked for the same thing.
+  claim every method { @task == old @task and @cutoff == old @cutoff }
+  claim every method { @patience?.limit == old @patience?.limit }
+  // A call is replaced only by giving up on its host.
+  claim every method except [fail_over] {
+    @host == old @host and @failovers == old @failovers and @abandoned == old @abandoned
+  }
 
 pub fn child_deadline(parent_deadline: Time, cutoff: Time?) -> Time {
   if cutoff is some(time) { min(time, parent_deadline) } else { parent_deadline }
@@ -62,7 +75,11 @@ pub fn Child.give_up_time(self) -> Time? {
   @patience.map(patience => patience.since + patience.limit)
 }
 
-pub fn Child.is_overdue(self, now: Time) -> Bool { @give_up_time() is some(time) and now >= time }
+pub fn Child.is_overdue(self, now: Time) -> Bool {
+  claim result == (@patience is some(patience) and now >= patience.since + patience.limit)
+
+  @give_up_time() is some(time) and now >= time
+}
 
 // Whether the caller still listens to this host. Once it's due to give up, it doesn't, even if its
 // alarm is yet to ring.
@@ -75,6 +92,12 @@ pub fn Child.restart_patience(edit self, now: Time) {
 }
 
 pub fn Child.on_acknowledgment(edit self, acknowledgment: Acknowledgment, now: Time) {
+  claim if acknowledgment.call.node == @host and not (old self).is_overdue(now) {
+    @patience is not some(patience) or patience.since == now
+  } else {
+    self == old self
+  }
+
   if not @is_asking(acknowledgment.call.node, now) { return }
   if acknowledgment.has_changed_parent { @adopted.push_unique(acknowledgment.call) }
   @restart_patience(now)
@@ -89,6 +112,11 @@ pub fn Child.fail_over(
   edit placement: Placement,
   edit out: Outbox,
 ) {
+  proved require @is_overdue(context.now)
+  claim @host == context.catalog[@task.work].host_after(old @host)
+  claim @patience?.since == context.now
+  claim out.messages == old out.messages
+
   patience = @patience else panic("only a child that's overdue fails over")
   placement.avoid(@host, context.now, patience.limit)
   to = context.catalog[@task.work].host_after(@host)
@@ -101,6 +129,7 @@ pub fn Child.fail_over(
 }
 
 pub fn Child.next_request(edit self, parent: Parent) -> Request {
+  claim result.task == @task and result.failovers == @failovers and result.abandoned == @abandoned
   claim result.deadline <= parent.deadline
   claim result.deadline == parent.deadline or result.deadline == @cutoff
 

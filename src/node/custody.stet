@@ -133,12 +133,13 @@ pub fn Custody.adopt(edit self, request: Request, restarts: Restarts, now: Time)
       and orphan_cause(request, restarts, now) is none
   }
 
-  // A restarted caller that asks for the same thing in time is never turned away.
+  // A restarted caller or a replacement that asks for the same thing in time is never turned away.
   claim if (old @grace_end is some(grace_end) and now < grace_end)
       and request.task == old @request.task
       and now < old @request.deadline <= request.deadline
-      and request.link.parent.node == old @request.link.parent.node
-      and request.link.parent.restart > old @request.link.parent.restart
+      and ((request.link.parent.node == old @request.link.parent.node
+          and request.link.parent.restart > old @request.link.parent.restart)
+        or is_from_replacement(request, old @request))
       and orphan_cause(request, restarts, now) is none {
     result
   }

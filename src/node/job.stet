@@ -33,7 +33,16 @@ pub fn Attempt.on_acknowledgment(edit self, acknowledgment: Acknowledgment, now:
 }
 
 pub fn Attempt.on_reply(edit self, reply: Reply, now: Time, edit out: Outbox) {
-  if now >= @job.deadline { return }
+  // It uses one result, and only from the host that it's asking.
+  claim if old @answer is none
+      and now < @job.deadline
+      and (@child is some(child) and reply.call.node == child.host and not child.is_overdue(now)) {
+    @answer == reply.outcome
+  } else {
+    self == old self
+  }
+
+  if now >= @job.deadline or @answer is not none { return }
   if not (@child is some(child) and child.is_asking(reply.call.node, now)) { return }
   out.record(reply.call, :collected(@id))
   @answer = reply.outcome
@@ -58,6 +67,10 @@ pub fn Attempt.advance(
 ) -> Time? {
   claim (result is none) == (context.now >= @job.deadline or old @answer is not none)
   claim if result is some(alarm) { context.now < alarm <= @job.deadline }
+
+  // It gives up on its host only when that's due, and is woken in time to.
+  claim if old @child is some(child) { @child?.host == child.host or child.is_overdue(context.now) }
+  claim if result is some(alarm) and @child?.give_up_time() is some(time) { alarm <= time }
 
   // An answered job sends nothing, so its tree's lease runs out.
   claim if result is none { out.messages == old out.messages }

@@ -353,6 +353,8 @@ fn Node.on_reply(edit self, reply: Reply, now: Time, edit out: Outbox) {
 
 fn Node.on_offer(edit self, offer: Offer, edit out: Outbox) {
   // Only the parent's own node can tell that an orphan is unwanted.
+  claim if offer.parent is not none { out.messages == old out.messages }
+
   is_for_replacement = offer.parent is not none
   if is_for_replacement or @restarts.has_killed(offer.link.parent) {
     return @placement.add_offer(offer)
@@ -411,6 +413,10 @@ spec fn author(message: Message) -> CallId? {
 
 // Whether the message's author is running here, and may send it.
 spec fn Node.may_send(self, to: NodeName, message: Message, now: Time) -> Bool {
+  if message is :acknowledgment(acknowledgment) {
+    return @timing.failover is not none and to == acknowledgment.link.parent.node
+  }
+
   id = author(message) else return true
   (@calls.get(id) is some(call) and call.may_send(to, message))
     or (@attempts.get(id) is some(attempt) and attempt.may_send(message, now, @timing))

@@ -20,6 +20,13 @@ pub fn Predecessors.is_empty(self) -> Bool { @posts.is_empty() }
 
 // Takes in what a request says that the caller has given up on.
 pub fn Predecessors.learn(edit self, request: Request) {
+  // A call has no predecessors but those that its callers gave up on.
+  claim every post in @posts {
+    (old @posts).has(post) or (post.link == request.link and post.failovers == request.failovers)
+  }
+
+  claim every name in @names { (old @names).has(name) or request.abandoned.has(name) }
+
   if request.failovers == 0 { return }
   post = Post { link: request.link, failovers: request.failovers }
   @posts.retain(known => not post.is_after(known))
@@ -37,6 +44,15 @@ pub data Caller { work: Text, post: Post, predecessors: Predecessors }
 // Whether the sender of `later` replaces the sender of `earlier`. A call that was given up on and
 // taken back is among its own predecessors, but doesn't replace itself.
 pub fn is_from_replacement(later: Request, earlier: Request) -> Bool {
+  claim result
+    == (later.link.parent != earlier.link.parent
+      and later.caller is some(adopter)
+      and earlier.caller is some(parent)
+      and (adopter.predecessors.names.has(earlier.link.parent)
+        or any post in adopter.predecessors.posts {
+          post.link == parent.post.link and post.failovers > parent.post.failovers
+        }))
+
   (some(replacement), some(replaced)) = (later.caller, earlier.caller) else return false
   later.link.parent != earlier.link.parent
     and replacement.predecessors.has(earlier.link.parent, replaced.post)
