@@ -14,3 +14,17 @@ grep -Eq '^Jobs +10,000$' out
 "$PROGRAM" run identical --totals > out
 grep -Eq '^  orphaned and adopted +5,000$' out
 grep -Eq '^  wasted +0ms$' out
+
+"$PROGRAM" run random --failover 150ms --brief > out
+[ "$(grep -c '^Job ' out)" = 10000 ]
+
+# Thousands of identical jobs fail over at once, and each replacement has to adopt its own orphan.
+{
+  printf 'nodes web api1 api2 db\nfailover 150ms\nat 100ms crash api1\n'
+  printf 'work page on api1 api2\ncall scan\nwork scan on db\ncompute 500ms\n'
+  seq 5000 | sed 's/.*/at 0ms job web page within 2s/'
+} > outage
+"$PROGRAM" run outage --totals > out
+grep -Eq '^Failovers +2,500$' out
+grep -Eq '^  orphaned and adopted +2,500$' out
+grep -Eq '^  wasted +0ms$' out
