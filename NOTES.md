@@ -1,9 +1,9 @@
 # Notes
 
 ## Open questions about the spec
-- **Does a parent that was given up on count as alive again once it's taken back?** Not to its
-  replacement, which can't know of that in time. So if one of its children is still an orphan, whichever
-  of the two asks first has it, and the other starts that work afresh.
+- **Does a parent that was given up on count as alive again once it's taken back?** A child can't know
+  of that until it hears from the parent. So while it's still an orphan, whichever of the parent and its
+  replacement asks first has it, and the other starts that work afresh.
 
 ## Rules that must always hold
 1. A call has at most one current parent, and is taken only from one that has died or been given up on.
@@ -68,6 +68,8 @@
 - An orphan also offers itself to the other hosts of its parent's work.
 - A replacement replaces every call that its caller had for that child on the hosts that it gave up on,
   and still does after it's adopted itself. It goes to their orphans before any others.
+- If a call was adopted and then given up on, and neither its new parent nor its child ever heard of the
+  adoption, nobody knows that it was replaced. That child's work starts afresh.
 - After giving up on a host, a node skips it when taking hosts in turn, for ten failover times or until
   any message comes from it, even in that same millisecond. A crash makes the node forget this.
 - The turn goes on from the host chosen. If all of a work's hosts would be skipped, none is. A failover

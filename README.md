@@ -1,14 +1,16 @@
 # Orphaned Remote Work
 
 Simulated servers make nested remote calls while nodes crash and the network splits. The nodes work
-out which calls are orphans, offer them for adoption during a grace period and cancel the rest. The
-report traces each call tree, and totals the work that was saved and wasted.
+out which calls are orphans, offer them for adoption during a grace period and cancel the rest.
+Callers can also fail over from a silent host to a replica, which adopts the work below it. The report
+traces each call tree, and totals the work that was saved and wasted.
 
     stet build
     tmp/main run examples/restart.txt                       # a restarted caller adopts its tree
     tmp/main run examples/restart.txt --grace 0s --totals   # the same crash, with no adoption
     tmp/main run examples/middle.txt                        # one child is adopted, one canceled
     tmp/main run examples/split.txt --seed 2                # a crash that nobody hears of
+    tmp/main run examples/outage.txt --brief                # a job fails over, and keeps its query
     tmp/main generate --seed 7 --jobs 100 --faults 40 | tmp/main run - --totals
 
 The exit code is 1 for a mistake in the scenario, 2 for a wrong option or a file that can't be read,
@@ -32,6 +34,14 @@ This is part of the first example's:
 *useful* if it went into a job's result, and *wasted* otherwise. *Saved* work is the useful work that
 a call had already done when it, or an ancestor, was last adopted on the way to that result.
 
+Under a job's first line are the failovers by its attempts and by the calls drawn in full in its tree:
+
+    Job 1: page(ann) on web, done at 438ms with result 184d9036
+        254ms  web.0#1 gave up on api1 for page(ann), and called api2
+
+`--brief` prints only those two kinds of line, and `--totals` only the totals. They can't be used
+together. With failover on, the totals count the failovers too.
+
 ## The rules that nodes follow
 - A job is kept on its node's disk, and is attempted again after each restart. A crash loses all calls.
 - A request carries its ancestry, with each ancestor's restart number, a deadline and a lease. The
@@ -42,6 +52,15 @@ a call had already done when it, or an ancestor, was last adopted on the way to 
 - Adoption spreads down the tree, as each call takes its own children back.
 - An orphan that isn't adopted in its grace period is canceled, and cancels its children. Those that
   it can't reach stop by themselves, since their leases have run out too.
+
+With failover on:
+- A host acknowledges each request that it accepts. A caller that gets no acknowledgment for the
+  failover time calls the work's next host, and ignores the old one. The old call isn't told.
+- An orphan also offers itself to the other hosts of its parent's work. There, only a call that
+  replaces its parent may adopt it.
+- A node skips a host that it gave up on, for ten failover times or until it hears from it.
+
+NOTES.md has the details.
 
 ## Scenarios
 Each line says one thing, `#` begins a comment, and times look like `250ms` or `2s`.
@@ -57,17 +76,21 @@ Each line says one thing, `#` begins a comment, and times look like `250ms` or `
 | `at 1s crash web`, `at 2s restart web` | Stops a node, and starts it again |
 | `at 1s split web api`, `at 2s heal` | Cuts those nodes off from the rest, and ends every split |
 | `heartbeat 25ms`, `lease 100ms`, `grace 300ms` | The nodes' timing. These are the defaults |
+| `failover 150ms` | Turns failover on, and has to be above the heartbeat. `run --failover TIME` sets or overrides it |
 | `latency 2ms`, `loss 0%`, `duplicates 0%`, `seed 1` | The network. These are the defaults. `latency 1ms to 8ms` gives a range |
 
 The lease should be longer than a heartbeat plus the time to pass a message down the deepest tree.
-The program warns if it isn't. A scenario and a seed always give the same report.
+The failover time should be at least the lease, and longer than a heartbeat plus the longest round
+trip. The program warns if either isn't. A scenario and a seed always give the same report.
 
 ## What's proved, and what's tested
 Each proof is about one step of one node, by what that node knows, and says nothing of a step that
 panics.
 
 **Proved of a call:**
-- Its one parent changes only by adoption, and only to a later restart of the old parent's node.
+- Its one parent changes only by adoption, and only to a later restart of the old parent's node, or to
+  a caller whose request says that it replaces the old parent. That the old parent really was given up
+  on is only tested.
 - It's adopted only while it's an orphan in its grace period, and for identical work and arguments.
   Nothing but adoption makes it stop being an orphan.
 - Its deadline and lease come only from a request, and its deadline never moves earlier. A request
@@ -77,9 +100,19 @@ panics.
   deadline is over. Otherwise it asks to be woken by then. So if it's woken on time and gets no more
   requests, it outlasts its lease by at most a grace period.
 - When it fails, or ends other than in a crash, it sends a release to each child that it was waiting for.
+- It takes a child's result only while it has none, only from the host that it's asking, and only
+  before it's due to give up on that host.
+- It changes a child's host only when it's due to give up, and never as an orphan. If it's waiting and
+  isn't an orphan, it asks to be woken by the time that it's next due.
 
 **Proved of a job:** its request is for its own task, within its own deadline, and has a lease that
-ends one lease from now. In the step in which it's answered or times out, it sends nothing.
+ends one lease from now. In the step in which it's answered or times out, it sends nothing. It
+takes one result at most, from the host that it's asking and before it's due to give up. It changes
+that host only when it's due to, and asks to be woken by then.
+
+For both, the record of a child counts an acknowledgment only if it's from the host that's being asked,
+and in time. That hosts send acknowledgments and callers pass them to that record, the exact times of
+failovers in a run, which host comes next and which are skipped are only tested.
 
 **Proved of a node:**
 - Every running call has an alarm that's no later than its deadline, or the end of its lease or, for
@@ -88,6 +121,7 @@ ends one lease from now. In the step in which it's answered or times out, it sen
   or to an orphan that it may adopt, and a reply only to the parent that it names. A release ends the
   call that's in its place now, and no other.
 - The search that follows news of a restart misses no orphan.
+- An offer that's meant for a replacement never draws a release.
 
 That a node acts on each message and each piece of news at all is only tested.
 
@@ -99,21 +133,27 @@ printing the figures are only tested.
 **Only tested:** all that involves several nodes or the simulation, including that alarms ring on
 time and that a whole tree stops. Random runs come from `generate`, and from a writer of odd scenarios
 that has nodes that stay down, splits that pile up and never heal, any number of hosts, up to three
-arguments, other heartbeats and leases, and times of zero. They have at most six nodes and six jobs.
+arguments, other heartbeats and leases, and times of zero. They have at most six nodes and six jobs,
+and are run with and without failover.
 - An observer that sees every node checks that the rules above hold across nodes, that a call which
   nobody is waiting for is an orphan within a lease and stops within a grace period more, and that a
-  job is answered at most once.
+  job is answered at most once. It checks that a call is taken only from a parent that has died or
+  been replaced, and that each failover goes to the next host.
 - A model that calls none of the nodes' code follows each call's steps, and checks its timing,
   timeouts, arguments and result. A job's result is the one that it has without faults, unless that
   depends on `$now`, which is checked to be the time of the call.
 - Each call's useful, saved or wasted milliseconds in the report, and their totals, are compared with
   a count from that model. Finishing times on a perfect network are compared with another.
-- With no faults or loss, a lease that gets no warning makes no orphans.
+- With no faults or loss, a lease that gets no warning makes no orphans, and with a failover time that
+  gets none either, nobody gives up.
 
 Other random runs restart a caller and its replicas on a quick network that loses nothing, and check
-that work never starts afresh while an orphan could be adopted for it. The causes of waste, the parser
-and most of the report's text are tested by examples.
+that work never starts afresh while an orphan could be adopted for it. Others take replicas down for
+good, and check that too, and that callers give up on time and every job is done. Others put the same
+work through many short crashes and splits, in front of the observer. The causes of waste, skipping a
+silent host, the parser and most of the report's text are tested by examples.
 
 ## The code
-src/node has the rules, which use no clock or network of their own. Start with custody.stet. src/sim
-has the scenarios, the network and the simulation, and src/report has the accounts and the report.
+src/node has the rules, which use no clock or network of their own. Start with custody.stet, and
+for failover, child.stet and succession.stet. src/sim has the scenarios, the network and the simulation,
+and src/report has the accounts and the report.
