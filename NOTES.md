@@ -67,7 +67,8 @@
   again. Like any call, it's released if it sends a result or an offer once its parent has stopped waiting.
 - An orphan also offers itself to the other hosts of its parent's work.
 - A replacement replaces every call that its caller had for that child on the hosts that it gave up on,
-  and still does after it's adopted itself. It goes to their orphans before any others.
+  and still does after it's adopted itself. It goes to their orphans before any others, but puts off
+  one whose last offer was sent two heartbeats ago or more, since another replica may have taken it.
 - If a call was adopted and then given up on, and neither its new parent nor its child ever heard of the
   adoption, nobody knows that it was replaced. That child's work starts afresh.
 - After giving up on a host, a node skips it when taking hosts in turn, for ten failover times or until

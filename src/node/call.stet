@@ -388,8 +388,11 @@ fn Call.send_offers(self, grace_end: Time, context: Context, edit out: Outbox) {
   out.send(link.parent.node, :offer(offer))
 
   caller = @custody.request.caller else return
+  stale_at = context.now + context.timing.heartbeat * 2
   for host in Set.of(context.catalog[caller.work].hosts) {
-    if host != link.parent.node { out.send(host, :offer(Offer { ..offer, parent: caller })) }
+    if host != link.parent.node {
+      out.send(host, :offer(Offer { ..offer, parent: caller, stale_at }))
+    }
   }
 }
 

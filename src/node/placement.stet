@@ -90,9 +90,13 @@ fn Placement.take_offer(
   orphan
 }
 
-// An orphan that only this caller may adopt comes first, and then the latest deadline that fits.
-// That leaves the others for the callers that have less choice.
-fn rank(offer: Offer) -> (Bool, Time) { (offer.parent is not none, offer.deadline) }
+// A stale offer comes last. Of the rest, an orphan that only this caller may adopt comes first, and
+// then the latest deadline that fits, which leaves the others for the callers that have less
+// choice.
+fn rank(offer: Offer, now: Time) -> (Bool, Bool, Time) {
+  is_stale = offer.stale_at is some(time) and now >= time
+  (not is_stale, offer.parent is not none, offer.deadline)
+}
 
 fn take_best(
   edit by_task: Offers,
@@ -109,7 +113,7 @@ fn take_best(
       continue
     }
 
-    is_better = if best is some(other) { rank(offer) > rank(other) } else { true }
+    is_better = if best is some(other) { rank(offer, now) > rank(other, now) } else { true }
     if offer.deadline <= deadline and is_better { best = offer }
   }
 

@@ -52,7 +52,9 @@ pub data Offer {
   task: Task,
   deadline: Time,
   grace_end: Time,
-  parent: Frozen<Caller>? = none,  // Only an offer to one of those other hosts has it.
+  // Only an offer to one of those other hosts has these.
+  parent: Frozen<Caller>? = none,
+  stale_at: Time? = none,  // If it isn't repeated by then, another host has probably adopted it.
 }
 
 // The highest restart number that a node has heard from each node.

@@ -109,6 +109,9 @@ test "the same holds in the first outages" {
   for seed in 0..200 { check_outage(seed) }
 }
 
+// api3 adopts an orphan, takes its result and crashes. api1 still has that orphan's old offer.
+test "an offer that's no longer repeated doesn't hide another orphan" { check_outage(304942678059) }
+
 // Short crashes and splits come thick and fast, on a network that may be poor.
 fn run_storm(seed: Int) -> Trace {
   var rng = random.new(seed), ms = 0
