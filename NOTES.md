@@ -1,9 +1,10 @@
 # Notes
 
 ## Open questions about the spec
-- **Does a parent that was given up on count as alive again once it's taken back?** A child can't know
-  of that until it hears from the parent. So while it's still an orphan, whichever of the parent and its
-  replacement asks first has it, and the other starts that work afresh.
+- **Should a tried child that answers in time change its parent's result?** The ticket gives the result
+  only for one that times out. A crash or a split can decide which happens, and rule 6 says that they
+  never change a result. So a tried child's value is never part of its parent's result, though it's
+  collected and its work is useful. To make it part, rule 6 would need an exception for `try`.
 
 ## Rules that must always hold
 1. A call has at most one current parent, and is taken only from one that has died or been given up on.
@@ -19,6 +20,7 @@
 8. A caller uses at most one result for each call, and only from the host that it's asking at that moment.
 9. Without failover, nothing of it shows in a report: there are no acknowledgments, and no offers to
    other hosts. With it, and no faults, loss or warnings, nobody gives up.
+10. A tried child that times out never fails its parent, and never cancels its siblings.
 
 ## Other rules
 - All nodes read one clock, and a node can compute any number of calls at once.
@@ -39,8 +41,9 @@
 - A request that reaches a matching orphan adopts it, offer or not.
 - A caller ignores an offer once it knows that the orphan's node has restarted. An orphan that has
   already drawn a call draws another only if it offers itself again, and no other offer fits.
-- A result that arrives exactly at the deadline is late. A child that times out fails its parent,
-  and so its job, and its siblings are canceled. An orphan that has failed is canceled at once.
+- A result that arrives exactly at the deadline is late. Unless it's tried, a child that times out
+  fails its parent, and its siblings are canceled. The failure goes up to the nearest `try`, or else to
+  the job. An orphan that has failed is canceled at once.
 - A child that's called `within 0ms` never starts, and fails its parent at once.
 - A job that's given to a node that's down is dropped, and reported as unanswered.
 - Jobs are numbered in order of time. Lines with the same time happen in the file's order, before any
@@ -52,6 +55,15 @@
   first after each adoption.
 - Times are whole milliseconds, up to a year. `generate` takes counts up to 50,000,000, which keeps
   its times within that.
+
+### With `try`
+- A parent goes on without a tried child at that child's deadline, even while it's computing, or when
+  it collects the child's report that it timed out. An orphan collects nothing, so it goes on only at
+  the deadline.
+- A child that's left at its deadline is sent no release, since it stops then by itself.
+- `try` with `within 0ms` takes no host's turn. Even an orphan goes past it at once.
+- If a tried child's deadline is also its parent's, or that of a sibling that isn't tried and hasn't
+  answered, the parent times out, and the report doesn't say that it went on.
 
 ### With failover
 - The failover time has to be above the heartbeat. A `failover` line that isn't is a mistake even if
@@ -69,6 +81,8 @@
 - A replacement replaces every call that its caller had for that child on the hosts that it gave up on,
   and still does after it's adopted itself. It goes to their orphans before any others, but puts off
   one whose last offer was sent two heartbeats ago or more, since another replica may have taken it.
+- If a parent is given up on and then taken back, whichever of it and its replacement asks first has a
+  child that's still an orphan, and the other starts that work afresh.
 - If a call was adopted and then given up on, and neither its new parent nor its child ever heard of the
   adoption, nobody knows that it was replaced. That child's work starts afresh.
 - After giving up on a host, a node skips it when taking hosts in turn, for ten failover times or until
