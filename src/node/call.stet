@@ -118,6 +118,7 @@ pub fn Call.on_reply(edit self, reply: Reply, now: Time, edit out: Outbox) {
   out.record(reply.call, :collected(@id))
   match reply.outcome {
     :value(value) => @children[slot].result = value
+    :timed_out if @children[slot].is_tried => @children[slot].go_without(@id, edit out)
     :timed_out => @finish(:timed_out, now, edit out)
   }
 }
@@ -230,7 +231,10 @@ fn Call.run_steps(edit self, context: Context, edit placement: Placement, edit o
   claim out.has_only_added(old out, (_, message) => @is_own_release(message))
 
   now = context.now
-  if now >= @first_deadline() { return @finish(:timed_out, now, edit out) }
+  if now >= @first_deadline() {
+    if @needs_late_child(now) { return @finish(:timed_out, now, edit out) }
+    @drop_late_children(now, edit out)
+  }
 
   steps = context.catalog[@custody.request.task.work].steps
   while now >= @busy_until {
@@ -240,6 +244,8 @@ fn Call.run_steps(edit self, context: Context, edit placement: Placement, edit o
         @busy_until = now + duration
         out.record(@id, :computing(duration))
       }
+      :call(invocation) if invocation.is_tried and invocation.timeout == 0s =>
+        out.record(@id, :went_on_without(invocation.task(@custody.request.task, now)))
       :call(_) if @custody.is_orphan() => return
       :call(invocation) => {
         deadline = @start_child(invocation, context, edit placement)
@@ -249,6 +255,18 @@ fn Call.run_steps(edit self, context: Context, edit placement: Placement, edit o
     }
 
     @next_step += 1
+  }
+}
+
+fn Call.needs_late_child(self, now: Time) -> Bool {
+  @children.any(child => not child.is_tried and child.is_late(@deadline(), now))
+}
+
+// They need no release, since a call stops by itself at its deadline.
+fn Call.drop_late_children(edit self, now: Time, edit out: Outbox) {
+  deadline = @deadline()
+  for edit child in @children {
+    if child.is_tried and child.is_late(deadline, now) { child.go_without(@id, edit out) }
   }
 }
 
@@ -265,7 +283,8 @@ fn Call.start_child(
   hosts = context.catalog[task.work].hosts
   deadline = child_deadline(@deadline(), cutoff)
   host = placement.choose(task, deadline, hosts, context.restarts, now, @custody.predecessors)
-  @children.push(Child(@children.size, host, task, cutoff, patience_for(task, context)))
+  patience = patience_for(task, context)
+  @children.push(Child(@children.size, host, task, cutoff, patience, invocation.is_tried))
   @next_heartbeat = now
   deadline
 }
@@ -294,8 +313,10 @@ fn Call.fail_over_where_due(
 
 fn Call.finish_if_complete(edit self, now: Time, edit out: Outbox) {
   if @children.any(child => child.is_pending()) { return }
-  value = result_of(@custody.request.task, @children.filter_map(child => child.result))
-  @finish(:value(value), now, edit out)
+
+  // A crash can decide whether a tried child answers, and a crash mustn't change a result.
+  needed = @children.filter_map(child => if child.is_tried { none } else { child.result })
+  @finish(:value(result_of(@custody.request.task, needed)), now, edit out)
 }
 
 fn Call.finish(edit self, outcome: Outcome, now: Time, edit out: Outbox) {

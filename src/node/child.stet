@@ -35,12 +35,14 @@ pub type Child {
   pub readonly host: NodeName,
   pub readonly task: Task,
   cutoff: Time?,  // When the child's own timeout ends, if it has one.
+  pub readonly is_tried: Bool,
   pub readonly patience: Patience?,
   failovers: Int = 0,
   adopted: List<CallId> = [],    // The calls that it's known to have taken from other parents.
   abandoned: List<CallId> = [],  // Those that it had taken by the last failover.
   requests_sent: Int,
   pub result: u32?,
+  pub readonly is_dropped: Bool = false,  // It timed out, and the caller went on without it.
 }
   // Every host is asked for the same thing.
   claim every method { @task == old @task and @cutoff == old @cutoff }
@@ -60,15 +62,25 @@ pub fn Child.new(
   take task: Task,
   cutoff: Time?,
   patience: Patience? = none,
+  is_tried: Bool = false,
 ) -> Child {
-  Child { slot, host, task, cutoff, patience, requests_sent: 0, result: none }
+  Child { slot, host, task, cutoff, is_tried, patience, requests_sent: 0, result: none }
 }
 
-pub fn Child.is_pending(self) -> Bool { @result is none }
+pub fn Child.is_pending(self) -> Bool { @result is none and not @is_dropped }
+
+pub fn Child.go_without(edit self, parent: CallId, edit out: Outbox) {
+  @is_dropped = true
+  out.record(parent, :went_on_without(@task))
+}
 
 // This isn't stored, because an adoption can extend the parent's deadline.
 pub fn Child.deadline(self, parent_deadline: Time) -> Time {
   child_deadline(parent_deadline, @cutoff)
+}
+
+pub fn Child.is_late(self, parent_deadline: Time, now: Time) -> Bool {
+  @is_pending() and now >= @deadline(parent_deadline)
 }
 
 pub fn Child.give_up_time(self) -> Time? {

@@ -27,6 +27,7 @@ pub type CallEvent =
   | orphaned(Cause, grace_end: Time)
   | adopted(Request)
   | extended(deadline: Time)  // An ancestor's adoption gave it more time.
+  | went_on_without(Task)     // A child that it tried timed out.
   | finished(Outcome)
   | published(parent: CallId)
   | collected(parent: CallId)

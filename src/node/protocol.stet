@@ -41,7 +41,7 @@ pub data Request {
 // Says that a request started, renewed or adopted a call. It's only sent with failover on.
 pub data Acknowledgment { call: CallId, link: Link, has_changed_parent: Bool }
 
-// A call times out when one of its children misses its deadline.
+// A call times out when one of its children misses its deadline, unless that child is tried.
 pub type Outcome = value(u32) | timed_out
 
 // Tells the node of an orphan's last parent that the orphan can be adopted. With failover on, it

@@ -26,7 +26,12 @@ pub type Step =
   | call(Invocation)  // Starts a child, and goes on without waiting for it.
   | wait              // Waits for every child that has been started.
 
-pub data Invocation { work: Text, arguments: List<Argument> = [], timeout: Duration? = none }
+pub data Invocation {
+  work: Text,
+  arguments: List<Argument> = [],
+  timeout: Duration? = none,
+  is_tried: Bool = false,  // The caller goes on without this child if it times out.
+}
 
 pub type Argument =
   | literal(Text)
@@ -43,8 +48,8 @@ pub fn Invocation.task(self, caller: Task, now: Time) -> Task {
   Task { work: @work, arguments }
 }
 
-// A call's result is a digest of its task and its children's results, so a job's result would
-// change if a call anywhere in its tree were swapped for different work.
+// A call's result is a digest of its task and the results of the children that it needs, so a job's
+// result would change if any call that it needs were swapped for different work.
 pub fn result_of(task: Task, child_results: [u32]) -> u32 {
   var digest = fnv.hash_32("{task}")
   for child_result in child_results { digest = fnv.hash_32(child_result.be_bytes(), digest) }

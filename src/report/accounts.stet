@@ -49,8 +49,8 @@ pub fn settle(history: History) -> Map<CallId, Account> {
   accounts
 }
 
-// Finds the calls whose values went into a job's result. Each comes with the last time that it or
-// one of its ancestors was adopted on the way to that result, or 0 if none was.
+// Finds the calls whose values a job or a useful call collected. Each comes with the last time that
+// it or one of its ancestors was adopted on the way to the job's result, or 0 if none was.
 fn useful_calls(history: History) -> Map<CallId, Time> {
   var useful = Map<CallId, Time>(), collectors = List<(CallId, Time)>()
   for _, job in history.jobs {

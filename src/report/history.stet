@@ -90,7 +90,7 @@ fn History.add(edit self, id: CallId, time: Time, event: CallEvent) {
       call.ending = ending
       call.stop_computing(time)
     }
-    :started(_) | :extended(_) | :published(_) => {}
+    :started(_) | :extended(_) | :went_on_without(_) | :published(_) => {}
   }
 
   call.events.push((time, event))

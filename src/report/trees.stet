@@ -110,6 +110,7 @@ fn describe_event(event: CallEvent) -> Text? {
       "orphaned: {describe_cause(cause)}, grace until {stamp(grace_end)}"
     :adopted(request) => "adopted by {request.link.parent}, deadline {stamp(request.deadline)}"
     :extended(deadline) => "deadline extended to {stamp(deadline)}"
+    :went_on_without(task) => "went on without {task}"
     :finished(:value(_)) => "finished"
     :finished(:timed_out) => "failed: a descendant timed out"
     :published(parent) => "published to {parent}"

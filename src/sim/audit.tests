@@ -193,7 +193,7 @@ fn Observer.watch_call(edit self, now: Time, id: CallId, event: CallEvent) {
     }
     :finished(_) => @seen[id].finished_at = now
     :ended(_) => @seen[id].ended_at = now
-    :computing(_) => {}
+    :computing(_) | :went_on_without(_) => {}
   }
 }
 

@@ -33,7 +33,7 @@ fn sort_lines(text: Str) -> Sections {
   for line in split_lines(text) {
     keyword = line.words[0]
     match keyword {
-      "compute" | "call" | "wait" => {
+      "compute" | "call" | "try" | "wait" => {
         if not is_in_block {
           fail line.mistake("`{keyword}` has to be below a `work` line")
         }

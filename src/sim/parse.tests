@@ -47,6 +47,7 @@ test "every setting is read, and actions are put in order of time" {
 test "mistakes are reported with their line" {
   expect mistake_in("nodes a") == "3: the node `a` is already listed"
   expect mistake_in("seed 1\nwait") == "4: `wait` has to be below a `work` line"
+  expect mistake_in("seed 1\ntry f") == "4: `try` has to be below a `work` line"
   expect mistake_in("seed 1\nseed 2") == "4: `seed` is already set"
   expect mistake_in("leese 1s") == "3: can't understand `leese 1s`"
   expect mistake_in("lease 25ms")

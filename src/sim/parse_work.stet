@@ -76,7 +76,8 @@ fn read_step(line: Line, caller: Signature, signatures: Signatures) -> Step {
   match line.words {
     ["compute", duration] => :compute(line.duration(duration))
     ["wait"] => :wait
-    ["call", _, ..] => :call(read_invocation(line, caller, signatures))
+    ["call" | "try", _, ..] => :call(read_invocation(line, caller, signatures))
+    ["try"] => fail line.mistake("expected `try WORK ARGUMENT... [within TIME]`")
     else =>
       fail line.mistake("expected `compute TIME`, `call WORK ARGUMENT... [within TIME]` or `wait`")
   }
@@ -86,7 +87,8 @@ fn read_invocation(line: Line, caller: Signature, signatures: Signatures) -> Inv
   work = line.words[1]
   (words, timeout) = split_timeout(line, line.words[2..])
   check_call(line, work, words.size, signatures)
-  Invocation { work, arguments: words.map(word => read_argument(line, word, caller)), timeout }
+  arguments = words.map(word => read_argument(line, word, caller))
+  Invocation { work, arguments, timeout, is_tried: line.words[0] == "try" }
 }
 
 // Separates a final `within TIME` from the words before it.

@@ -38,3 +38,15 @@ test "mistakes in a block are explained" {
   expect mistake_in(["work f on a\ncall g", "work g on a\ncall f"])
     == "`f` leads back to itself, and would never end"
 }
+
+test "`try` is read and checked like `call`" {
+  catalog = catalog_of(["work f $x on a\ntry g $x within 1s", "work g $p on a"])
+  tried = Invocation { work: "g", arguments: [:parameter(0)], timeout: 1s, is_tried: true }
+  expect catalog["f"].steps == [:call(tried)]
+
+  rest = each("h", "g", "g $x", "g a within soon", "f", "f within 0ms")
+  mistake = mistake_in(["work f on a\ntry {rest}", "work g $x on a"])
+  expect mistake != "no mistake"
+  expect mistake == mistake_in(["work f on a\ncall {rest}", "work g $x on a"])
+  expect mistake_in(["work f on a\ntry"]) == "expected `try WORK ARGUMENT... [within TIME]`"
+}

@@ -112,7 +112,7 @@ fn Replay.note(edit self, now: Time, id: CallId, event: CallEvent) {
     :ended(_) => life.stopped_at = min(life.stopped_at, now)
     :published(parent) => life.published[parent] = (life.link.slot, life.adopted_at)
     :collected(parent) => life.adopted_before[parent] = life.published[parent].1
-    :started(_) | :extended(_) => {}
+    :started(_) | :extended(_) | :went_on_without(_) => {}
   }
 }
 
