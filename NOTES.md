@@ -60,6 +60,7 @@
 - A parent goes on without a tried child at that child's deadline, even while it's computing, or when
   it collects the child's report that it timed out. An orphan collects nothing, so it goes on only at
   the deadline.
+- A tried child that reports a timeout has no value to collect, so its work is wasted, as timed out.
 - A child that's left at its deadline is sent no release, since it stops then by itself.
 - `try` with `within 0ms` takes no host's turn. Even an orphan goes past it at once.
 - If a tried child's deadline is also its parent's, or that of a sibling that isn't tried and hasn't

@@ -57,6 +57,14 @@ test "a child that times out makes its sibling unwanted" {
   expect work_ms_with(accounts, :late) == 5 and work_ms_with(accounts, :unwanted) == 5
 }
 
+test "a tried child that times out, or says that it did, is wasted, and its sibling is useful" {
+  accounts = accounts_of(
+    "work both on api; call scan; try {each("lookup within 15ms", "nested")}; "
+      + "work nested on api; compute 10ms; call lookup within 5ms; at 0ms job web both within 2s"
+  )
+  expect work_ms_with(accounts, :late) == 15 and work_ms_with(accounts, :useful) == 500
+}
+
 test "an orphan that its parent releases counts as canceled, and not as unwanted" {
   // scan is cut off, and is orphaned at 175ms. Its parent fails at 180ms.
   accounts = accounts_of(

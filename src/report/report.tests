@@ -1,6 +1,6 @@
 import /src/node/protocol { CallId, Time }
 import /src/sim/generate { Shape, generate }
-import /src/sim/odd_scenarios { odd_scenario }
+import /src/sim/odd_scenarios { odd_scenario, with_tries }
 import /src/sim/parse { parse }
 import /src/sim/replay { Life, Replay, replay }
 import /src/sim/simulation
@@ -88,7 +88,12 @@ fn mark_useful(
   adoptions = above + life.adopted_before[parent]
   saved = milliseconds(life).filter(ms => adoptions.any(time => ms < time.ms()))
   useful.get_or_insert(id, Set()).extend(saved)
-  for _, (_, child) in life.collected { mark_useful(run, id, child, adoptions, edit useful) }
+  for _, (_, child) in life.collected {
+    // A tried child that reported a timeout gave its parent no value.
+    if run.calls[child].outcome != :timed_out {
+      mark_useful(run, id, child, adoptions, edit useful)
+    }
+  }
 }
 
 fn printed_ms(report: Str, label: Str) -> Int {
@@ -144,6 +149,11 @@ test "the report counts each millisecond once, in the first odd scenarios" {
   set_time_limit(120s)
   has_failover = each(false, true)
   for seed in 0..500 { check_figures(odd_scenario(seed, has_failover)) }
+}
+
+test "the report counts each millisecond once, with tries" (seed: Int, has_failover: Bool) {
+  check_figures(with_tries(odd_scenario(seed, has_failover), seed))
+  check_figures(with_tries(generate(Shape { seed, nodes: 3, jobs: 4, faults: 5 }), seed))
 }
 
 test "the report mentions a result once, and once more for each adoption that it's sent after" (

@@ -193,7 +193,8 @@ fn Observer.watch_call(edit self, now: Time, id: CallId, event: CallEvent) {
     }
     :finished(_) => @seen[id].finished_at = now
     :ended(_) => @seen[id].ended_at = now
-    :computing(_) | :went_on_without(_) => {}
+    :went_on_without(_) => expect @seen[id].finished_at is none and now < @seen[id].deadline
+    :computing(_) => {}
   }
 }
 

@@ -26,6 +26,17 @@ pub fn odd_scenario(seed: Int, has_failover: Bool = false) -> Text {
   if has_failover { text + writer.failover() } else { text }
 }
 
+// Turns about half of a written scenario's calls into tries.
+pub fn with_tries(text: Str, seed: Int) -> Text {
+  var rng = random.new(seed), changed = ""
+  for line in text.lines() {
+    keyword = if rng.chance(0.5) { "try" } else { "call" }
+    changed.add("{line.replace("  call ", "  {keyword} ")}\n")
+  }
+
+  changed
+}
+
 fn Writer.pick<T: Copy>(edit self, choices: [T]) -> T { choices[@rng.below(choices.size)] }
 
 fn Writer.time(self, ticks: Int) -> Text { "{ticks * @tick_ms}ms" }

@@ -19,6 +19,7 @@ pub data Life {
   orphaned_at: List<Time> = [],
   adopted_at: List<Time> = [],
   computed_at: List<Time> = [],
+  went_on: List<(Time, Task)> = [],
   collected: Map<Int, (Time, CallId)> = Map(),  // By slot.
   // For each call or attempt that collected its result, the adoptions that came before it was sent.
   adopted_before: Map<CallId, List<Time>> = Map(),
@@ -26,6 +27,8 @@ pub data Life {
   busy: List<(Time, Time)> = [],
   // By slot, with the times at which it may have been.
   called: List<(Invocation, List<Time>)> = [],
+  // Likewise for the tries that were given no time, which have no slot.
+  skipped: List<(Invocation, List<Time>)> = [],
 }
 
 pub data Replay {
@@ -73,7 +76,11 @@ pub fn replay(catalog: Catalog, log: Trace) -> Replay {
     life.follow(catalog[life.task.work].steps)
   }
 
-  for _, life in run.calls { run.check_outcome(life) }
+  for _, life in run.calls {
+    run.check_outcome(life)
+    run.check_going_on(life)
+  }
+
   for (link, task) in requests {
     if attempts.get(link.parent) is some(number) {
       expect task == job_tasks[number]
@@ -112,7 +119,8 @@ fn Replay.note(edit self, now: Time, id: CallId, event: CallEvent) {
     :ended(_) => life.stopped_at = min(life.stopped_at, now)
     :published(parent) => life.published[parent] = (life.link.slot, life.adopted_at)
     :collected(parent) => life.adopted_before[parent] = life.published[parent].1
-    :started(_) | :extended(_) | :went_on_without(_) => {}
+    :went_on_without(task) => life.went_on.push((now, task))
+    :started(_) | :extended(_) => {}
   }
 }
 
@@ -130,12 +138,15 @@ fn Life.follow(edit self, steps: List<Step>) {
         expect times.any(time => time >= @stopped_at)
         times = [end_of_time]
       }
+      :call(invocation) if invocation.is_tried and invocation.timeout == 0ms =>
+        @skipped.push((invocation, times))
       :call(invocation) => {
         times = times.flat_map(time => @may_call_at(time))
         @called.push((invocation, times))
       }
       :wait => for slot in 0..@called.size {
-        times = times.map(time => max(time, @collected.get(slot)?.0 else end_of_time))
+        ends = @waited_until(slot)
+        times = Set.of(times.flat_map(time => ends.map(end => max(time, end)))).keys()
       }
     }
   }
@@ -146,6 +157,14 @@ fn Life.follow(edit self, steps: List<Step>) {
   } else {
     expect times.any(time => time >= @stopped_at)
   }
+}
+
+// When it may have stopped waiting for a child, other than by failing.
+fn Life.waited_until(self, slot: Int) -> List<Time> {
+  if @collected.get(slot) is some((time, _)) { return [time] }
+  (invocation, times) = @called[slot]
+  if not invocation.is_tried { return [end_of_time] }
+  times.map(time => time + (invocation.timeout else end_of_time))
 }
 
 // An orphan starts no calls until it's adopted. If it was orphaned at the very moment that it came
@@ -166,24 +185,65 @@ fn Replay.check_outcome(self, life: Life) {
     cutoffs = times.map(time => time + (invocation.timeout else end_of_time))
     if life.collected.get(slot) is some((time, child)) {
       expect cutoffs.any(cutoff => time < cutoff)
+      if invocation.is_tried { continue }
       if @calls[child].outcome is some(:value(value)) {
         values.push(value)
       } else {
         expect life.outcome == :timed_out and life.stopped_at == time
         has_cause_to_fail = true
       }
-    } else {
+    } else if not invocation.is_tried {
       expect cutoffs.any(cutoff => life.stopped_at <= cutoff)
       if cutoffs.has(life.stopped_at) { has_cause_to_fail = true }
     }
   }
 
+  needed = life.called.count(((invocation, _)) => not invocation.is_tried)
   match life.outcome {
-    some(:value(value)) =>
-      expect values.size == life.called.size and value == digest(life.task, values)
+    some(:value(value)) => expect values.size == needed and value == digest(life.task, values)
     some(:timed_out) => expect has_cause_to_fail
     none => {}
   }
+}
+
+// The call went on once for each try that timed out while it ran, at that moment, and for no other.
+fn Replay.check_going_on(self, life: Life) {
+  var tries = life.skipped.map(((invocation, times)) => life.lines_at_cutoff(invocation, times))
+  for slot, (invocation, times) in life.called {
+    if not invocation.is_tried { continue }
+    if life.collected.get(slot) is some((heard_at, child)) {
+      if @calls[child].outcome != :timed_out { continue }
+      lines = times.map(time => (heard_at, fill_in(invocation, life.task, time)))
+      tries.push(Expected { lines, is_optional: false })
+    } else {
+      tries.push(life.lines_at_cutoff(invocation, times))
+    }
+  }
+
+  expect can_pair(tries, life.went_on)
+}
+
+// One try leaves one of these lines, or perhaps none if the call may have stopped first.
+data Expected { lines: List<(Time, Task)>, is_optional: Bool }
+
+fn Life.lines_at_cutoff(self, invocation: Invocation, times: [Time]) -> Expected {
+  timeout = invocation.timeout else end_of_time
+  lines = times.map(time => (time + timeout, fill_in(invocation, @task, time)))
+  Expected {
+    lines: lines.filter(((cutoff, _)) => cutoff <= @stopped_at),
+    is_optional: @outcome is not some(:value(_))
+      and lines.any(((cutoff, _)) => cutoff >= @stopped_at),
+  }
+}
+
+fn can_pair(tries: [Expected], seen: [(Time, Task)]) -> Bool {
+  first = tries.first() else return seen.is_empty()
+  for line in first.lines {
+    index = seen.find(line) else continue
+    if can_pair(tries[1..], seen[..index] + seen[index + 1..]) { return true }
+  }
+
+  first.is_optional and can_pair(tries[1..], seen)
 }
 
 // A task's result on one machine that never fails, or none if it depends on the time.
@@ -191,6 +251,7 @@ fn result_without_faults(catalog: Catalog, task: Task) -> u32? {
   var values = List<u32>()
   for step in catalog[task.work].steps {
     :call(invocation) = step else continue
+    if invocation.is_tried { continue }
     if invocation.arguments.has(:now) { return none }
     values.push(try result_without_faults(catalog, fill_in(invocation, task, 0s)))
   }
