@@ -14,6 +14,75 @@ fn run(lines: Str) -> Trace {
   log
 }
 
+// Lists the starts, the failovers, the times that a call went on and the jobs' answers.
+fn Trace.story(self) -> Text {
+  found = @entries.filter_map(((time, entry)) => match entry {
+    :event(:call(id, :started(_))) if id.node != "api" => "{id.node} {time.ms()}"
+    :event(:failover(failover)) => "gave up on {failover.from} {time.ms()}"
+    :event(:call(_, :went_on_without(task))) => "without {task} {time.ms()}"
+    :event(:job(_, :answered(:value(_)))) => "done {time.ms()}"
+    :event(:job(_, :answered(:timed_out))) => "timed out {time.ms()}"
+    else => none
+  })
+
+  found.join(", ")
+}
+
+// The page starts at 2ms. A visit that it asks for then is answered at 206ms.
+fn page_story(steps: Str) -> Text {
+  log = run("""
+    nodes web api log1 log2; at 0ms job web page within 1s
+    work visit on log1 log2; compute 200ms
+    work page on api; {steps}
+    """)
+
+  log.story()
+}
+
+// With the long latency, the answer is put on the agenda before the alarm that it ties with.
+test "an answer that comes at a try's deadline, or after it, is ignored" {
+  expect page_story("try visit within 205ms") == "log1 4, done 208"
+  expect page_story("try visit within 204ms") == "log1 4, without visit() 206, done 208"
+  expect page_story("try visit within 260ms; latency 30ms")
+    == "log1 60, without visit() 290, done 320"
+  expect page_story("try visit within 203ms; compute 300ms")
+    == "log1 4, without visit() 205, done 304"
+}
+
+test "a parent doesn't go on at a moment when it times out" {
+  expect page_story("try visit within 997ms; at 0ms crash log1")
+    == "without visit() 999, timed out 1000"
+  expect page_story("try visit within 998ms; at 0ms crash log1") == "timed out 1000"
+
+  (first, second) = each(("try", "call"), ("call", "try"))
+  expect page_story("{first} visit within 50ms; {second} visit within 50ms")
+    == "log1 4, log2 4, timed out 54"
+}
+
+test "a try that's given no time starts nothing, and takes no host's turn" {
+  expect page_story("try visit within 0ms; call visit") == "without visit() 2, log1 4, done 208"
+}
+
+test "an orphan waits to be adopted before it tries a call, unless that's given no time" {
+  faults = "at 10ms crash web; at 200ms restart web"
+  expect page_story("compute 150ms; try visit within 10ms; {faults}")
+    == "log1 229, without visit() 237, done 239"
+  expect page_story("compute 150ms; try visit within 0ms; {faults}")
+    == "without visit() 152, done 229"
+}
+
+test "a tried child fails over, but not once its parent goes on" {
+  outage = "failover 100ms; at 0ms crash log1"
+  expect page_story("try visit; {outage}") == "gave up on log1 102, log2 104, done 308"
+  expect page_story("try visit within 100ms; compute 300ms; {outage}")
+    == "without visit() 102, done 304"
+}
+
+test "a tried child is adopted after its parent's node restarts" {
+  expect page_story("try visit within 250ms; at 60ms crash api; at 70ms restart api")
+    == "log1 4, done 208"
+}
+
 test "the rules hold in drawn scenarios with tries" (seed: Int, has_failover: Bool) {
   _ = run(with_tries(odd_scenario(seed, has_failover), seed))
 
