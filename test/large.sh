@@ -28,3 +28,15 @@ grep -Eq '^  wasted +0ms$' out
 grep -Eq '^Failovers +2,500$' out
 grep -Eq '^  orphaned and adopted +2,500$' out
 grep -Eq '^  wasted +0ms$' out
+
+# A page tries thousands of calls that time out one after another, while its query runs.
+{
+  printf 'nodes web api db\nat 0ms job web page within 2s\n'
+  printf 'work scan on db\ncompute 600ms\nwork page on api\ncall scan\n'
+  for _ in $(seq 10); do seq 500 | sed 's/.*/try scan within &ms/'; done
+} > tries
+"$PROGRAM" run tries > out
+[ "$(grep -c 'went on without scan()$' out)" = 5000 ]
+grep -q '^Job 1: page() on web, done at 608ms ' out
+grep -Eq '^  useful +600ms$' out
+grep -Eq '^    no longer wanted +0ms$' out
