@@ -28,7 +28,7 @@ pub type Call {
   // A child's result is taken only from a reply, and its host changes only when that's due.
   claim every method except [on_reply] {
     every slot, child in old @children {
-      @children.get(slot) is some(kept) and kept.result == child.result
+      @children.get(slot) is some(kept) and kept.value() == child.value()
     }
   }
   claim every method except [advance, fail_over_where_due] {
@@ -102,7 +102,7 @@ pub fn Call.on_reply(edit self, reply: Reply, now: Time, edit out: Outbox) {
   // It uses one result for each child, and only from the host that it's asking.
   claim self == old self
     or ((old @children).get(reply.link.slot) is some(child)
-      and child.result is none
+      and child.value() is none
       and old @outcome is none
       and reply.call.node == child.host
       and not child.is_overdue(now))
@@ -117,7 +117,7 @@ pub fn Call.on_reply(edit self, reply: Reply, now: Time, edit out: Outbox) {
 
   out.record(reply.call, :collected(@id))
   match reply.outcome {
-    :value(value) => @children[slot].result = value
+    :value(value) => @children[slot].collect(value)
     :timed_out if @children[slot].is_tried => @children[slot].go_without(@id, edit out)
     :timed_out => @finish(:timed_out, now, edit out)
   }
@@ -315,7 +315,7 @@ fn Call.finish_if_complete(edit self, now: Time, edit out: Outbox) {
   if @children.any(child => child.is_pending()) { return }
 
   // A crash can decide whether a tried child answers, and a crash mustn't change a result.
-  needed = @children.filter_map(child => if child.is_tried { none } else { child.result })
+  needed = @children.filter_map(child => if child.is_tried { none } else { child.value() })
   @finish(:value(result_of(@custody.request.task, needed)), now, edit out)
 }
 
@@ -339,7 +339,8 @@ spec fn Call.has_released_children(self, out: Outbox) -> Bool {
 
 spec fn Call.has_released_unanswered(self, out: Outbox) -> Bool {
   every slot, child in @children {
-    child.result is not none or out.messages.has((child.host, :release(Link { parent: @id, slot })))
+    child.value() is not none
+      or out.messages.has((child.host, :release(Link { parent: @id, slot })))
   }
 }
 

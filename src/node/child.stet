@@ -30,6 +30,9 @@ pub fn patience_for(task: Task, context: Context) -> Patience? {
   Patience { limit, since: context.now }
 }
 
+// A child is dropped when it times out and its caller goes on without it.
+pub type State = pending | answered(u32) | dropped
+
 pub type Child {
   slot: Int,
   pub readonly host: NodeName,
@@ -41,8 +44,7 @@ pub type Child {
   adopted: List<CallId> = [],    // The calls that it's known to have taken from other parents.
   abandoned: List<CallId> = [],  // Those that it had taken by the last failover.
   requests_sent: Int,
-  pub result: u32?,
-  pub readonly is_dropped: Bool = false,  // It timed out, and the caller went on without it.
+  pub readonly state: State,
 }
   // Every host is asked for the same thing.
   claim every method { @task == old @task and @cutoff == old @cutoff }
@@ -64,13 +66,19 @@ pub fn Child.new(
   patience: Patience? = none,
   is_tried: Bool = false,
 ) -> Child {
-  Child { slot, host, task, cutoff, is_tried, patience, requests_sent: 0, result: none }
+  Child { slot, host, task, cutoff, is_tried, patience, requests_sent: 0, state: :pending }
 }
 
-pub fn Child.is_pending(self) -> Bool { @result is none and not @is_dropped }
+pub fn Child.is_pending(self) -> Bool { @state is :pending }
+
+pub fn Child.value(self) -> u32? {
+  if @state is :answered(value) { value } else { none }
+}
+
+pub fn Child.collect(edit self, value: u32) { @state = :answered(value) }
 
 pub fn Child.go_without(edit self, parent: CallId, edit out: Outbox) {
-  @is_dropped = true
+  @state = :dropped
   out.record(parent, :went_on_without(@task))
 }
 
