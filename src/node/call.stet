@@ -34,6 +34,14 @@ pub type Call {
   claim every method except [advance, fail_over_where_due] {
     every slot, child in old @children { @children.get(slot)?.host == child.host }
   }
+  // A child that it went on without stays that way, whatever comes later.
+  claim every method {
+    every slot, child in old @children {
+      @children.get(slot) is some(kept)
+        and kept.is_tried == child.is_tried
+        and (child.is_pending() or kept.state == child.state)
+    }
+  }
 
 pub fn Call.start(take id: CallId, request: Request, now: Time, edit out: Outbox) -> Call {
   out.record(id, :started(request))
@@ -99,10 +107,15 @@ pub fn Call.on_reply(edit self, reply: Reply, now: Time, edit out: Outbox) {
   claim if @custody.is_orphan() { self == old self }
   claim if @outcome != old @outcome { @has_released_unanswered(out) }
 
+  // Whatever a tried child says, the call doesn't fail, and releases nobody.
+  claim if (old @children).get(reply.link.slot) is some(child) and child.is_tried {
+    @outcome == old @outcome and out.messages == old out.messages
+  }
+
   // It uses one result for each child, and only from the host that it's asking.
   claim self == old self
     or ((old @children).get(reply.link.slot) is some(child)
-      and child.value() is none
+      and child.is_pending()
       and old @outcome is none
       and reply.call.node == child.host
       and not child.is_overdue(now))
@@ -139,6 +152,23 @@ pub fn Call.advance(
 
   // A call that fails waits for nothing more, so it has to release its children in that step.
   claim if @outcome != old @outcome { @has_released_unanswered(out) }
+
+  // It fails only for a late child that isn't tried, and cancels nothing unless it fails or ends.
+  claim if @outcome == :timed_out and old @outcome is none { @needs_late_child(context.now) }
+  claim if result is not none and @outcome != :timed_out {
+    out.has_only_added(old out, (_, message) => message is not :release(_))
+  }
+
+  // It goes on without a child at that child's deadline, and no sooner, and is woken in time to.
+  claim every slot, child in old @children {
+    @children.get(slot)?.state == child.state or child.is_late(@deadline(), context.now)
+  }
+
+  claim if result is some(alarm) and @outcome is none {
+    every child in @children {
+      not child.is_pending() or alarm <= child.deadline(@deadline())
+    }
+  }
 
   // A grace period begins as soon as there's a cause, and is never begun again.
   claim @custody.grace_end
@@ -225,9 +255,19 @@ spec fn Call.is_on_time(self, now: Time) -> Bool {
 
 // An orphan goes on computing, in the hope of adoption, but starts no new calls.
 fn Call.run_steps(edit self, context: Context, edit placement: Placement, edit out: Outbox) {
-  proved require @outcome is none
+  proved require @outcome is none and context.now < @deadline()
   claim @is_on_time(context.now)
   claim if @outcome is not none { @has_released_unanswered(out) }
+  claim if @outcome == :timed_out {
+    @needs_late_child(context.now)
+  } else {
+    out.messages == old out.messages
+  }
+
+  claim every slot, child in old @children {
+    @children.get(slot) == child or child.is_late(@deadline(), context.now)
+  }
+
   claim out.has_only_added(old out, (_, message) => @is_own_release(message))
 
   now = context.now
@@ -244,8 +284,9 @@ fn Call.run_steps(edit self, context: Context, edit placement: Placement, edit o
         @busy_until = now + duration
         out.record(@id, :computing(duration))
       }
-      :call(invocation) if invocation.is_tried and invocation.timeout == 0s =>
-        out.record(@id, :went_on_without(invocation.task(@custody.request.task, now)))
+      :call(invocation)
+        if invocation.is_tried and invocation.timeout is some(time) and time <= 0s =>
+          out.record(@id, :went_on_without(invocation.task(@custody.request.task, now)))
       :call(_) if @custody.is_orphan() => return
       :call(invocation) => {
         deadline = @start_child(invocation, context, edit placement)
@@ -259,6 +300,10 @@ fn Call.run_steps(edit self, context: Context, edit placement: Placement, edit o
 }
 
 fn Call.needs_late_child(self, now: Time) -> Bool {
+  claim result == any child in @children {
+    not child.is_tried and child.value() is none and now >= child.deadline(@deadline())
+  }
+
   @children.any(child => not child.is_tried and child.is_late(@deadline(), now))
 }
 
@@ -339,14 +384,14 @@ spec fn Call.has_released_children(self, out: Outbox) -> Bool {
 
 spec fn Call.has_released_unanswered(self, out: Outbox) -> Bool {
   every slot, child in @children {
-    child.value() is not none
-      or out.messages.has((child.host, :release(Link { parent: @id, slot })))
+    not child.is_pending() or out.messages.has((child.host, :release(Link { parent: @id, slot })))
   }
 }
 
 fn Call.release_children(self, edit out: Outbox) {
   claim out.has_only_added(old out, (_, message) => @is_own_release(message))
   claim @has_released_children(out)
+  claim if not @children.any(child => child.is_pending()) { out.messages == old out.messages }
 
   for slot, child in @children {
     if @is_waiting_for(slot) { out.send(child.host, :release(Link { parent: @id, slot })) }

@@ -46,6 +46,7 @@ pub type Child {
   requests_sent: Int,
   pub readonly state: State,
 }
+  claim @state != :dropped or @is_tried
   // Every host is asked for the same thing.
   claim every method { @task == old @task and @cutoff == old @cutoff }
   claim every method { @patience?.limit == old @patience?.limit }
@@ -78,6 +79,8 @@ pub fn Child.value(self) -> u32? {
 pub fn Child.collect(edit self, value: u32) { @state = :answered(value) }
 
 pub fn Child.go_without(edit self, parent: CallId, edit out: Outbox) {
+  proved require @is_tried and @is_pending()
+
   @state = :dropped
   out.record(parent, :went_on_without(@task))
 }
@@ -88,6 +91,9 @@ pub fn Child.deadline(self, parent_deadline: Time) -> Time {
 }
 
 pub fn Child.is_late(self, parent_deadline: Time, now: Time) -> Bool {
+  claim result
+    == (@state == :pending and (now >= parent_deadline or (@cutoff is some(time) and now >= time)))
+
   @is_pending() and now >= @deadline(parent_deadline)
 }
 
