@@ -31,8 +31,11 @@ This is part of the first example's:
           │   656ms  published to web.1#1
 
 `web.1#1` names a node, its restart number and a serial number. Work is time spent computing. It's
-*useful* if it went into a job's result, and *wasted* otherwise. *Saved* work is the useful work that
-a call had already done when it, or an ancestor, was last adopted on the way to that result.
+*useful* if a job or a useful parent collected its value, and *wasted* otherwise. *Saved* work is the
+useful work that a call had already done when it, or an ancestor, was last adopted on the way to the
+job's result.
+
+When a tried child times out, its parent's history has a line such as `62ms  went on without visit(ann)`.
 
 Under a job's first line are the failovers by its attempts and by the calls drawn in full in its tree:
 
@@ -71,6 +74,7 @@ Each line says one thing, `#` begins a comment, and times look like `250ms` or `
 | `work scan $month on api db` | Defines work, its parameters and the nodes that can run it. Its steps follow |
 | `compute 20ms` | A step that takes time |
 | `call scan $month within 1s` | A step that starts a child and goes on. `within` is optional. An argument is a word, a parameter or `$now`, the time of the call |
+| `try scan $month within 1s` | Like `call`, but if the child times out, the parent goes on without it. The parent's result doesn't depend on this child, even if it answers |
 | `wait` | A step that waits for all children. Work also waits for them at its end |
 | `at 0ms job web scan june within 2s` | Gives a node a job |
 | `at 1s crash web`, `at 2s restart web` | Stops a node, and starts it again |
@@ -104,6 +108,13 @@ panics.
   before it's due to give up on that host.
 - It changes a child's host only when it's due to give up, and never as an orphan. If it's waiting and
   isn't an orphan, it asks to be woken by the time that it's next due.
+- A tried child never fails it, and never cancels a sibling. A reply from one leaves its outcome alone
+  and releases nobody. When it's woken, it fails only for a late child that isn't tried, and releases
+  nobody unless it fails or ends.
+- It goes on only without a tried child, and never takes that child's result afterward. Unless the child
+  replies, that's no sooner than the child's deadline, and it asks to be woken by then. Once woken, it
+  isn't left waiting for a late child. That `try` marks a child as tried, that a reported timeout makes
+  the call go on, and what its result is then, are only tested.
 
 **Proved of a job:** its request is for its own task, within its own deadline, and has a lease that
 ends one lease from now. In the step in which it's answered or times out, it sends nothing. It
@@ -134,14 +145,14 @@ printing the figures are only tested.
 time and that a whole tree stops. Random runs come from `generate`, and from a writer of odd scenarios
 that has nodes that stay down, splits that pile up and never heal, any number of hosts, up to three
 arguments, other heartbeats and leases, and times of zero. They have at most six nodes and six jobs,
-and are run with and without failover.
+and are run with and without failover, and with half their calls turned into tries.
 - An observer that sees every node checks that the rules above hold across nodes, that a call which
   nobody is waiting for is an orphan within a lease and stops within a grace period more, and that a
   job is answered at most once. It checks that a call is taken only from a parent that has died or
   been replaced, and that each failover goes to the next host.
 - A model that calls none of the nodes' code follows each call's steps, and checks its timing,
-  timeouts, arguments and result. A job's result is the one that it has without faults, unless that
-  depends on `$now`, which is checked to be the time of the call.
+  timeouts, arguments and result, and when it goes on without a child. A job's result is the one that it
+  has without faults, unless that depends on `$now`, which is checked to be the time of the call.
 - Each call's useful, saved or wasted milliseconds in the report, and their totals, are compared with
   a count from that model. Finishing times on a perfect network are compared with another.
 - With no faults or loss, a lease that gets no warning makes no orphans, and with a failover time that
