@@ -89,12 +89,11 @@ trip. The program warns if either isn't. A scenario and a seed always give the s
 
 ## What's proved, and what's tested
 Each proof is about one step of one node, by what that node knows, and says nothing of a step that
-panics.
+panics. A step handles one message, or *wakes* a call to do what's due.
 
 **Proved of a call:**
-- Its one parent changes only by adoption, and only to a later restart of the old parent's node, or to
-  a caller whose request says that it replaces the old parent. That the old parent really was given up
-  on is only tested.
+- It has one parent, which changes only by adoption. The new parent is on the old one's node after a
+  restart, or says that it replaces the old one.
 - It's adopted only while it's an orphan in its grace period, and for identical work and arguments.
   Nothing but adoption makes it stop being an orphan.
 - Its deadline and lease come only from a request, and its deadline never moves earlier. A request
@@ -103,45 +102,53 @@ panics.
 - When it's woken, it becomes an orphan if its lease has run out, and ends if its grace period or
   deadline is over. Otherwise it asks to be woken by then. So if it's woken on time and gets no more
   requests, it outlasts its lease by at most a grace period.
-- When it fails, or ends other than in a crash, it sends a release to each child that it was waiting for.
-- It takes a child's result only while it has none, only from the host that it's asking, and only
-  before it's due to give up on that host.
+- When it fails, or ends other than in a crash, it sends a *release*, which tells a child to stop, to
+  each child that it's still waiting for.
+- It takes at most one result for each child, only from the host that it's asking, and only before
+  it's due to give up on that host.
 - It changes a child's host only when it's due to give up, and never as an orphan. If it's waiting and
   isn't an orphan, it asks to be woken by the time that it's next due.
-- A tried child never fails it, and never cancels a sibling. A reply from one leaves its outcome alone
-  and releases nobody. When it's woken, it fails only for a late child that isn't tried, and releases
-  nobody unless it fails or ends.
-- It goes on only without a tried child, and never takes that child's result afterward. Unless the child
-  replies, that's no sooner than the child's deadline, and it asks to be woken by then. Once woken, it
-  isn't left waiting for a late child. That `try` marks a child as tried, that a reported timeout makes
-  the call go on, and what its result is then, are only tested.
+- A tried child's reply or timeout never makes it fail, or release its other children. It still times
+  out at its own deadline, even if it's only waiting for a tried child.
+- It goes on without a child only if that child is tried, and never takes its result afterward. It asks
+  to be woken by the child's deadline. When woken, it stops waiting if that has come, and doesn't go
+  on without the child if it hasn't.
 
-**Proved of a job:** its request is for its own task, within its own deadline, and has a lease that
-ends one lease from now. In the step in which it's answered or times out, it sends nothing. It
-takes one result at most, from the host that it's asking and before it's due to give up. It changes
-that host only when it's due to, and asks to be woken by then.
+**Proved of each attempt at a job:**
+- Its request is for the job's work and arguments, within the job's deadline, and with a lease that
+  ends one lease from now. It makes no request in the step in which it's answered or times out.
+- It takes at most one result, before its deadline, from the host that it's asking and before it's due
+  to give up on that host.
+- It changes that host only when it's due to, and asks to be woken by then.
 
-For both, the record of a child counts an acknowledgment only if it's from the host that's being asked,
-and in time. That hosts send acknowledgments and callers pass them to that record, the exact times of
-failovers in a run, which host comes next and which are skipped are only tested.
+For calls and attempts alike, an acknowledgment that reaches the record of a child counts only if it's
+in time, and from the host that's being asked.
 
 **Proved of a node:**
 - Every running call has an alarm that's no later than its deadline, or the end of its lease or, for
   an orphan, its grace period.
-- No two calls hold the same place under a parent. A request is passed only to the call in its place
-  or to an orphan that it may adopt, and a reply only to the parent that it names. A release ends the
-  call that's in its place now, and no other.
-- The search that follows news of a restart misses no orphan.
-- An offer that's meant for a replacement never draws a release.
+- It never runs two calls as the same child of one parent. It passes a request only to that child or
+  to an orphan that the sender may adopt, and a reply only to the parent that the reply names.
+- A release ends the sender's own child, and no other call, even one that used to be the sender's.
+- When it checks its calls after news of a restart, each one that lost an ancestor becomes an orphan.
+- An offer that's meant for a replacement is never answered with a release.
 
-That a node acts on each message and each piece of news at all is only tested.
+**Proved of the accounts:** each call has one account, and only a useful call has any saved work. The
+totals are the sums of the accounts, and useful and wasted work add up to all of it.
 
-**Proved of the accounts:** each call in the run's history has one account, which holds all its work,
-and only useful work counts as saved. The totals are the sums of the accounts, and useful and wasted
-work add up to all of it. Reading the history from the run, deciding what was useful or saved, and
-printing the figures are only tested.
+**Where those proofs stop.** These parts of the same rules are only tested:
+- *Messages:* that a node acts on each one at all, and that it answers a reply or an offer with a
+  release only when that child is no longer wanted.
+- *Adoption:* that a caller finds an orphan which it could adopt. REVIEWS.md has cases where it doesn't.
+- *Children:* that `within` sets a child's deadline, that a call takes a child's result if it's in time
+  and refuses it if it's late, and what the call's own result is.
+- *Tries:* that `try` starts its child and marks it as tried, that a reported timeout makes the parent
+  go on, and that no other message does.
+- *Failover:* that acknowledgments are sent and reach the right record, when failovers happen in a run,
+  which hosts come next or are skipped, and that a replaced parent really was given up on.
+- *Accounts:* measuring each call's work, deciding what was useful or saved, and printing the figures.
 
-**Only tested:** all that involves several nodes or the simulation, including that alarms ring on
+**Also only tested:** all that involves several nodes or the simulation, including that alarms ring on
 time and that a whole tree stops. Random runs come from `generate`, and from a writer of odd scenarios
 that has nodes that stay down, splits that pile up and never heal, any number of hosts, up to three
 arguments, other heartbeats and leases, and times of zero. They have at most six nodes and six jobs,
@@ -158,11 +165,12 @@ and are run with and without failover, and with half their calls turned into tri
 - With no faults or loss, a lease that gets no warning makes no orphans, and with a failover time that
   gets none either, nobody gives up.
 
-Other random runs restart a caller and its replicas on a quick network that loses nothing, and check
-that work never starts afresh while an orphan could be adopted for it. Others take replicas down for
-good, and check that too, and that callers give up on time and every job is done. Others put the same
-work through many short crashes and splits, in front of the observer. The causes of waste, skipping a
-silent host, the parser and most of the report's text are tested by examples.
+Other random runs restart a caller and its replicas without failover, on a network that has one short
+latency and loses nothing. They check that work never starts afresh while an orphan could be adopted
+for it. Others take replicas down for good, and check that too, and that callers give up on time and
+every job is done. Others put the same work through many short crashes and splits, in front of the
+observer. The causes of waste, skipping a silent host, the parser and most of the report's text are
+tested by examples.
 
 ## The code
 src/node has the rules, which use no clock or network of their own. Start with custody.stet, and
