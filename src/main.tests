@@ -384,3 +384,50 @@ test "a crash that makes a tried call time out doesn't change the result" with s
       == page_answer("done at 108ms with result 184d9036")
   })
 }
+
+test "a restarted caller adopts its orphan when latency varies, whatever the seed" with scenarios {
+  scenario = """
+    nodes web db1 db2
+    latency 1ms to 8ms
+    work page $m on web
+      call scan $m
+      compute 100ms
+    work scan $m on db1 db2
+      compute 500ms
+    at 0ms job web page may within 50ms
+    at 600ms job web page june within 1s
+    at 900ms crash web
+    at 1080ms restart web
+    """
+
+  with_tool(() => {
+    for seed in 14..40 {
+      expect run_brief(scenario, "--seed {seed}") == printed("""
+        Job 1: page(may) on web, timed out at 50ms
+        Job 2: page(june) on web, done at 1205ms with result 058ccb54
+        """)
+    }
+  })
+}
+
+test "a restarted caller adopts its orphan when a split heals at the restart" with scenarios {
+  scenario = """
+    nodes web db1 db2
+    latency 8ms
+    work scan $m on db1 db2
+      compute 500ms
+    at 0ms job web scan may within 5s
+    at 600ms job web scan june within 1s
+    at 900ms crash web
+    at 1000ms split web
+    at 1080ms heal
+    at 1080ms restart web
+    """
+
+  with_tool(() => {
+    expect run_brief(scenario) == printed("""
+      Job 1: scan(may) on web, done at 516ms with result 31066398
+      Job 2: scan(june) on web, done at 1121ms with result 940de383
+      """)
+  })
+}
