@@ -84,3 +84,68 @@ test "work never starts afresh while an orphan could be adopted for it, in the f
   set_time_limit(120s)
   for seed in 0..500 { check_adoptions(seed) }
 }
+
+// A job's scan runs on db2. Then the job's node restarts, or else the page between them is lost for
+// good, and its replica restarts about when it has to take over. Either node may have been cut off
+// until then. Nothing more is lost, and every round trip is shorter than a heartbeat.
+fn downtime_scenario(seed: Int, is_replacement: Bool) -> Text {
+  var rng = random.new(seed)
+  heartbeat = rng.between(3, 30)
+  latency = (heartbeat - 1) / 2
+  crash = heartbeat * 10
+  (work, caller, node, restart) = if is_replacement {
+    ("page", "api1", "api2", crash + heartbeat * 4 + rng.below(heartbeat * 3))
+  } else {
+    ("scan june", "web", "web", crash + rng.below(heartbeat * 8))
+  }
+
+  var text = """
+    nodes web api1 api2 db1 db2
+    seed {seed}
+    heartbeat {heartbeat}ms
+    lease {heartbeat * 4}ms
+    grace 3s
+    latency {[0, latency][rng.below(2)]}ms to {latency}ms
+    duplicates {[0, 50][rng.below(2)]}%
+    work page on api1 api2
+      call scan june
+    work scan $month on db1 db2
+      compute {heartbeat * 20}ms
+    at 0ms job {caller} scan may within 1ms
+    at {rng.below(heartbeat)}ms job web {work} within 3s
+    at {crash}ms crash {node}
+
+    """
+
+  if is_replacement {
+    text.add("failover {heartbeat * 7}ms\nat {crash}ms crash api1\n")
+  }
+
+  if rng.chance(0.5) { text.add("at {crash}ms split {node}\nat {restart}ms heal\n") }
+  text + "at {restart}ms restart {node}"
+}
+
+fn check_downtime(seed: Int, is_replacement: Bool) {
+  scenario = parse(downtime_scenario(seed, is_replacement))
+  log = simulation.run(scenario)
+  audit(scenario, log)
+  hosts = log.entries.filter_map(((_, entry)) => {
+    :event(:call(id, :started(request))) = entry else return none
+    if request.task.arguments.has("june") { id.node } else { none }
+  })
+
+  expect hosts == ["db2"]
+}
+
+test "a node knows of its orphans by the time that it starts, however long it was down" (
+  seed: Int,
+  is_replacement: Bool,
+) {
+  check_downtime(seed, is_replacement)
+}
+
+test "the same holds in the first downtimes" {
+  set_time_limit(120s)
+  is_replacement = each(false, true)
+  for seed in 0..500 { check_downtime(seed, is_replacement) }
+}
