@@ -21,6 +21,8 @@
 9. Without failover, nothing of it shows in a report: there are no acknowledgments, and no offers to
    other hosts. With it, and no faults, loss or warnings, nobody gives up.
 10. A tried child that times out never fails its parent, and never cancels its siblings.
+11. If nothing is lost from a restart on, and every round trip is shorter than a heartbeat, the restarted
+    node knows of the orphans that it left by the time that it starts anything.
 
 ## Other rules
 - All nodes read one clock, and a node can compute any number of calls at once.
@@ -38,6 +40,8 @@
   and can't adopt its children.
 - A restarted node waits one heartbeat for offers before it starts anything. If a round trip takes
   longer, it may choose another replica before the offer comes, and there's no warning.
+- An orphan answers the announcement of a restart with an extra offer, if it offers itself to that node
+  at all. Its heartbeats keep their times.
 - A request that reaches a matching orphan adopts it, offer or not.
 - A caller ignores an offer once it knows that the orphan's node has restarted. An orphan that has
   already drawn a call draws another only if it offers itself again, and no other offer fits.

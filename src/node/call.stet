@@ -450,17 +450,32 @@ fn Call.send_heartbeat(edit self, context: Context, edit out: Outbox) {
 }
 
 fn Call.send_offers(self, grace_end: Time, context: Context, edit out: Outbox) {
-  Request { link, task, deadline, .. } = @custody.request
-  offer = Offer { orphan: @id, link, task, deadline, grace_end }
-  out.send(link.parent.node, :offer(offer))
+  home = @custody.request.link.parent.node
+  @send_offer(home, grace_end, context, edit out)
 
   caller = @custody.request.caller else return
-  stale_at = context.now + context.timing.heartbeat * 2
   for host in Set.of(context.catalog[caller.work].hosts) {
-    if host != link.parent.node {
-      out.send(host, :offer(Offer { ..offer, parent: caller, stale_at }))
-    }
+    if host != home { @send_offer(host, grace_end, context, edit out) }
   }
+}
+
+// Makes an extra offer to one node, if the call is an orphan that offers itself there.
+pub fn Call.repeat_offer(self, node: NodeName, context: Context, edit out: Outbox) {
+  claim out.has_only_added(old out, (to, message) => @may_send(to, message))
+
+  grace_end = @custody.grace_end else return
+  Request { link, caller, .. } = @custody.request
+  is_replica = caller is some(parent) and context.catalog[parent.work].hosts.has(node)
+  if node == link.parent.node or is_replica { @send_offer(node, grace_end, context, edit out) }
+}
+
+fn Call.send_offer(self, to: NodeName, grace_end: Time, context: Context, edit out: Outbox) {
+  Request { link, task, deadline, caller, .. } = @custody.request
+  offer = Offer { orphan: @id, link, task, deadline, grace_end }
+  if to == link.parent.node { return out.send(to, :offer(offer)) }
+
+  stale_at = context.now + context.timing.heartbeat * 2
+  out.send(to, :offer(Offer { ..offer, parent: caller, stale_at }))
 }
 
 // The earliest deadline of the call and the children that it's waiting for.

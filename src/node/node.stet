@@ -103,13 +103,17 @@ pub fn Node.receive(edit self, envelope: Envelope, now: Time, edit out: Outbox) 
 
   claim @has_asked_for_alarms(old self, out) and out.has_alarms_of(old out)
 
-  // What's sent on news of a restart is judged by `find_orphans`, before the message is handled.
+  // What's sent on news of a restart is judged by `repeat_offers` and `find_orphans`, before the
+  // message is handled.
   claim if envelope.restart <= (old @restarts).number(envelope.sender) {
     out.has_only_added(old out, (to, message) => @may_send(to, message, now))
   }
 
   if @timing.failover is not none { @placement.hear_from(envelope.sender, now) }
-  if @restarts.learn(envelope.sender, envelope.restart) { @find_orphans(now, edit out) }
+  if @restarts.learn(envelope.sender, envelope.restart) {
+    if envelope.message is :restarted { @repeat_offers(envelope.sender, now, edit out) }
+    @find_orphans(now, edit out)
+  }
 
   match envelope.message {
     :request(request) => @on_request(request, now, edit out)
@@ -172,6 +176,16 @@ fn Node.forget(edit self, id: CallId) {
 fn Node.new_id(edit self) -> CallId {
   @last_serial += 1
   CallId { node: @name, restart: @restart, serial: @last_serial }
+}
+
+// A restarted node has missed or forgotten the earlier offers, and the next heartbeat's may reach
+// it after it has chosen its hosts.
+fn Node.repeat_offers(self, restarted: NodeName, now: Time, edit out: Outbox) {
+  claim out.alarms == old out.alarms
+  claim out.has_only_added(old out, (to, message) => @may_send(to, message, now))
+
+  context = Context { now, timing: @timing, catalog: @catalog.value, restarts: @restarts }
+  for _, call in @calls { call.repeat_offer(restarted, context, edit out) }
 }
 
 // Each call checks its own ancestry, so a deep descendant needn't wait to hear from its parent.

@@ -129,3 +129,14 @@ test "with failover on, a host acknowledges just the requests that start, renew 
   var plain = new_node("db")
   expect summary(plain.hears(1ms, "api", :request(first_request()))) == ""
 }
+
+test "an orphan answers a restart with one offer, if it's for that node, and keeps its heartbeat" {
+  var db = new_node("db")
+  _ = db.hears(1ms, "api", :request(first_request()))
+  if each(false, true) { expect summary(db.wakes(100ms)) == "offer to api" }
+  expect summary(db.hears(100ms, "api", :restarted, restart: 1)) == "offer to api"
+  expect summary(db.hears(101ms, "api", :restarted, restart: 1)) == ""
+  expect summary(db.hears(102ms, "mail", :restarted, restart: 1)) == ""
+  expect summary(db.hears(103ms, "api", :restarted, restart: 2)) == "offer to api"
+  expect summary(db.wakes(125ms)) == "offer to api"
+}

@@ -37,7 +37,7 @@ test "an adopted call is traced under its new parent" {
       never orphaned               0
       orphaned and adopted         1
       orphaned and stopped         0
-    Messages                      16
+    Messages                      17
     Work                       200ms
       useful                   200ms
         saved by adoption      200ms
