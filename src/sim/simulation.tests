@@ -210,6 +210,27 @@ test "an offer from a node that has restarted since doesn't hide another orphan"
   expect log.when(event => event is :adopted(_)) == "db2.0#1 737"
 }
 
+// The two scans of june are on db2. The later one's grace period ends at 485ms, between the calls.
+test "an orphan's offer isn't used up by a call that adopts its twin" {
+  log = run(parse("""
+    nodes web db1 db2
+    work report on web
+      compute 10ms
+      call scan june
+    work scan $month on db1 db2
+      compute 500ms
+    at 0ms job web scan may within 1ms
+    at 0ms job web scan june within 700ms
+    at 5ms job web scan may within 1ms
+    at 10ms job web report within 690ms
+    at 105ms crash web
+    at 455ms restart web
+    """))
+
+  expect log.when(event => event is :adopted(_)) == "db2.0#2 482, db2.0#1 492"
+  expect log.answers() == "timed out 1, timed out 6, done 504, done 524"
+}
+
 // The rough network's messages often overtake each other, and sometimes outlast a lease.
 table Weather | conditions: Conditions {
   instant     | Conditions { min_latency: 0ms, max_latency: 0ms }
