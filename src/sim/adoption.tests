@@ -1,5 +1,5 @@
 // Checks that no adoption is missed, where the observer only checks that none is wrong. The network
-// here loses nothing and is quick, and no time runs out, so a caller knows of all its orphans.
+// here loses nothing from a restart on, and is quick, so a caller knows of all its orphans.
 import random { Rng }
 import /src/node/protocol { CallId, Request }
 import ./audit { audit }
@@ -69,20 +69,55 @@ fn expect_no_missed_adoption(log: Trace) {
   }
 }
 
-fn check_adoptions(seed: Int) {
-  scenario = parse(replica_scenario(seed))
+fn check_adoptions(text: Str) {
+  scenario = parse(text)
   log = simulation.run(scenario)
   audit(scenario, log)
   expect_no_missed_adoption(log)
 }
 
 test "work never starts afresh while an orphan could be adopted for it" (seed: Int) {
-  check_adoptions(seed)
+  check_adoptions(replica_scenario(seed))
 }
 
 test "work never starts afresh while an orphan could be adopted for it, in the first scenarios" {
   set_time_limit(120s)
-  for seed in 0..500 { check_adoptions(seed) }
+  for seed in 0..500 { check_adoptions(replica_scenario(seed)) }
+}
+
+// Identical scans have one deadline, and their grace periods end in the midst of the calls that
+// want them. Those ends are the only odd times, so no call ties with one.
+fn twins_scenario(seed: Int) -> Text {
+  var rng = random.new(seed)
+  var text = """
+    nodes web {replicas.join(" ")}
+    heartbeat 20ms
+    latency 0ms
+    grace 101ms
+    work scan on {replicas.join(" ")}
+      compute 1s
+    at 200ms crash web
+    at {rng.between(170, 190) * 2}ms restart web
+
+    """
+
+  for job in 0..rng.between(4, 12) {
+    start = rng.below(40) * 2
+    deadline = if rng.chance(0.2) { 150 } else { 2000 }
+    text.add("work report{job} on web\ncompute {rng.below(15) * 2}ms\ncall scan\n")
+    text.add("at {start}ms job web report{job} within {deadline - start}ms\n")
+  }
+
+  text
+}
+
+test "nor does it when the grace periods of identical orphans end at different times" (seed: Int) {
+  check_adoptions(twins_scenario(seed))
+}
+
+test "the same holds for the first identical orphans" {
+  set_time_limit(120s)
+  for seed in 0..500 { check_adoptions(twins_scenario(seed)) }
 }
 
 // A job's scan runs on db2. Then the job's node restarts, or else the page between them is lost for
