@@ -43,6 +43,7 @@
 - An orphan answers the announcement of a restart with an extra offer, if it offers itself to that node
   at all. Its heartbeats keep their times.
 - A request that reaches a matching orphan adopts it, offer or not.
+- Of identical orphans with one deadline on one host, a restarted caller gets the newest first.
 - A caller ignores an offer once it knows that the orphan's node has restarted. An orphan that has
   already drawn a call draws another only if it offers itself again, and no other offer fits.
 - A result that arrives exactly at the deadline is late. Unless it's tried, a child that times out

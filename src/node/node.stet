@@ -32,7 +32,8 @@ pub type Node {
   attempts: Map<CallId, Attempt> = Map(),
   calls: Map<CallId, Call> = Map(),
   by_link: Map<Link, CallId> = Map(),
-  // The orphans of each restarted caller, by task and in order of deadline. Some may have ended.
+  // The orphans of each restarted caller, by task, in order of deadline and then of starting. Some
+  // may have ended.
   adoptable: Map<(NodeName, Task), List<CallId>> = Map(),
   // With failover on, the running calls. A replacement's request looks among them for an orphan.
   by_task: Map<Task, Set<CallId>> = Map(),
@@ -231,7 +232,7 @@ fn Node.list_adoptable(edit self) {
   }
 
   for key in @adoptable.keys() {
-    @adoptable[key].sort_by(id => @calls[id].custody.request.deadline)
+    @adoptable[key].sort_by(id => (@calls[id].custody.request.deadline, id.serial))
   }
 }
 

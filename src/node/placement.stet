@@ -98,6 +98,15 @@ fn rank(offer: Offer, now: Time) -> (Bool, Bool, Time) {
   (not is_stale, offer.parent is not none, offer.deadline)
 }
 
+// Of equal orphans on one node, `Node.take_orphan` hands over the newest. That one's offer has to
+// be used up, or the offer that's left would be for an orphan that has gone.
+fn is_preferred(offer: Offer, other: Offer, now: Time) -> Bool {
+  if rank(offer, now) != rank(other, now) { return rank(offer, now) > rank(other, now) }
+  offer.parent is none
+    and offer.orphan.serial > other.orphan.serial
+    and offer.orphan.node == other.orphan.node
+}
+
 fn take_best(
   edit by_task: Offers,
   task: Task,
@@ -113,7 +122,7 @@ fn take_best(
       continue
     }
 
-    is_better = if best is some(other) { rank(offer, now) > rank(other, now) } else { true }
+    is_better = if best is some(other) { is_preferred(offer, other, now) } else { true }
     if offer.deadline <= deadline and is_better { best = offer }
   }
 
