@@ -431,3 +431,54 @@ test "a restarted caller adopts its orphan when a split heals at the restart" wi
       """)
   })
 }
+
+test "a restarted caller puts off an orphan that has stopped offering itself" with scenarios {
+  scenario = """
+    nodes web api1 api2 db1 db2
+    failover 150ms
+    work batch on api1
+      compute 180ms
+      call query within 800ms
+    work page on api1 api2
+      compute 50ms
+      call query within 800ms
+    work query on db1 db2
+      compute 500ms
+    at 0ms job web batch within 1100ms
+    at 150ms job web page within 1s
+    at 300ms crash api1
+    at 440ms restart api1
+    """
+
+  with_tool(() => {
+    expect run_brief(scenario) == printed("""
+      Job 1: batch() on web, done at 688ms with result aa9cb403
+      Job 2: page() on web, done at 708ms with result 70f20efa
+          429ms  web.0#2 gave up on api1 for page(), and called api2
+      """)
+  })
+}
+
+test "a restarted caller still goes to such an orphan if no other offer fits" with scenarios {
+  scenario = """
+    nodes web api db1 db2
+    work page $u on api
+      compute 150ms
+      call query $u
+    work query $u on db1 db2
+      compute 500ms
+    at 0ms job web page ann within 2s
+    at 700ms job web page bob within 2s
+    at 900ms crash api
+    at 950ms restart api
+    at 1050ms split db2
+    at 1160ms heal
+    """
+
+  with_tool(() => {
+    expect run_brief(scenario) == printed("""
+      Job 1: page(ann) on web, done at 658ms with result 184d9036
+      Job 2: page(bob) on web, done at 1358ms with result 9c36801f
+      """)
+  })
+}
