@@ -1,6 +1,10 @@
 # Notes
 
 ## Open questions about the spec
+- **Which comes last: a stale offer, or a fresh one from an orphan that has already drawn a call?** Each
+  is used only if no other fits. A replacement has always tried the stale one first, so every caller
+  does, since the ticket asks for one rule and keeps the reports of runs with no restart. That can miss
+  an adoption, if the stale one has gone and the first call never reached the other.
 - **Should a tried child that answers in time change its parent's result?** The ticket gives the result
   only for one that times out. A crash or a split can decide which happens, and rule 6 says that they
   never change a result. So a tried child's value is never part of its parent's result, though it's
@@ -43,6 +47,8 @@
 - An orphan answers the announcement of a restart with an extra offer, if it offers itself to that node
   at all. Its heartbeats keep their times.
 - A request that reaches a matching orphan adopts it, offer or not.
+- Every caller puts off an orphan whose last offer was sent two heartbeats ago or more, since another
+  may have taken it. It still goes there if no other offer fits.
 - Of identical orphans with one deadline on one host, a restarted caller gets the newest first.
 - A caller ignores an offer once it knows that the orphan's node has restarted. An orphan that has
   already drawn a call draws another only if it offers itself again, and no other offer fits.
@@ -85,8 +91,8 @@
   again. Like any call, it's released if it sends a result or an offer once its parent has stopped waiting.
 - An orphan also offers itself to the other hosts of its parent's work.
 - A replacement replaces every call that its caller had for that child on the hosts that it gave up on,
-  and still does after it's adopted itself. It goes to their orphans before any others, but puts off
-  one whose last offer was sent two heartbeats ago or more, since another replica may have taken it.
+  and still does after it's adopted itself. It goes to their orphans before any others, unless it has
+  put them off for their age.
 - If a parent is given up on and then taken back, whichever of it and its replacement asks first has a
   child that's still an orphan, and the other starts that work afresh.
 - If a call was adopted and then given up on, and neither its new parent nor its child ever heard of the

@@ -471,11 +471,9 @@ pub fn Call.repeat_offer(self, node: NodeName, context: Context, edit out: Outbo
 
 fn Call.send_offer(self, to: NodeName, grace_end: Time, context: Context, edit out: Outbox) {
   Request { link, task, deadline, caller, .. } = @custody.request
-  offer = Offer { orphan: @id, link, task, deadline, grace_end }
-  if to == link.parent.node { return out.send(to, :offer(offer)) }
-
   stale_at = context.now + context.timing.heartbeat * 2
-  out.send(to, :offer(Offer { ..offer, parent: caller, stale_at }))
+  parent = if to == link.parent.node { none } else { caller }
+  out.send(to, :offer(Offer { orphan: @id, link, task, deadline, grace_end, stale_at, parent }))
 }
 
 // The earliest deadline of the call and the children that it's waiting for.

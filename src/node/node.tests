@@ -109,7 +109,15 @@ test "callers with different deadlines each adopt the orphan that fits" {
 test "an offer is turned down if its parent has ended, but kept if it died in a crash" {
   var web = new_node("web")
   link = Link { parent: call_id("web"), slot: 0 }
-  offer = Offer { orphan: call_id("disk"), link, task: task("read"), deadline: 1s, grace_end: 1s }
+  offer = Offer {
+    orphan: call_id("disk"),
+    link,
+    task: task("read"),
+    deadline: 1s,
+    grace_end: 1s,
+    stale_at: 1s,
+  }
+
   expect summary(web.hears(1ms, "disk", :offer(offer))) == "release to disk"
 
   _ = web.reboot(2ms)
@@ -139,4 +147,10 @@ test "an orphan answers a restart with one offer, if it's for that node, and kee
   expect summary(db.hears(102ms, "mail", :restarted, restart: 1)) == ""
   expect summary(db.hears(103ms, "api", :restarted, restart: 2)) == "offer to api"
   expect summary(db.wakes(125ms)) == "offer to api"
+}
+
+test "an offer is stale two heartbeats after it's sent" {
+  var db = new_node("db")
+  _ = db.hears(1ms, "api", :request(first_request()))
+  expect db.wakes(100ms).messages is [(_, :offer(offer))] and offer.stale_at == 150ms
 }

@@ -94,8 +94,7 @@ fn Placement.take_offer(
 // then the latest deadline that fits, which leaves the others for the callers that have less
 // choice.
 fn rank(offer: Offer, now: Time) -> (Bool, Bool, Time) {
-  is_stale = offer.stale_at is some(time) and now >= time
-  (not is_stale, offer.parent is not none, offer.deadline)
+  (now < offer.stale_at, offer.parent is not none, offer.deadline)
 }
 
 // Of equal orphans on one node, `Node.take_orphan` hands over the newest. That one's offer has to

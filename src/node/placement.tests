@@ -10,6 +10,7 @@ fn with_offer_from_db3() -> Placement {
     task: task("scan"),
     deadline: 1s,
     grace_end: 400ms,
+    stale_at: 50ms,
   }
 
   placement.add_offer(offer)
@@ -45,10 +46,19 @@ test "a patient caller leaves the earlier deadline's offer for an urgent one" {
     task: task("scan"),
     deadline: 2s,
     grace_end: 400ms,
+    stale_at: 50ms,
   })
 
   expect placement.choose(task("scan"), 2s, hosts, Restarts(), 0ms) == "db2"
   expect placement.choose(task("scan"), 1s, hosts, Restarts(), 0ms) == "db3"
+}
+
+test "an offer is put off from the moment that it's stale, but still beats a turn" {
+  var placement = with_offer_from_db3()
+  offer = copy placement.offers[task("scan")][call_id("db3")]
+  placement.add_offer(Offer { ..offer, orphan: call_id("db2"), deadline: 900ms, stale_at: 60ms })
+  (now, expected) = each((49ms, "db3 db2 db1"), (50ms, "db2 db3 db1"), (60ms, "db3 db2 db1"))
+  expect placement.next_hosts(3, now) == expected
 }
 
 test "an offer that's repeated after it was taken still beats a turn" {

@@ -52,9 +52,8 @@ pub data Offer {
   task: Task,
   deadline: Time,
   grace_end: Time,
-  // Only an offer to one of those other hosts has these.
-  parent: Frozen<Caller>? = none,
-  stale_at: Time? = none,  // If it isn't repeated by then, another host has probably adopted it.
+  stale_at: Time,  // If it isn't repeated by then, the orphan has probably been adopted.
+  parent: Frozen<Caller>? = none,  // Only an offer to one of those other hosts has this.
 }
 
 // The highest restart number that a node has heard from each node.
