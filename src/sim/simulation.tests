@@ -231,6 +231,28 @@ test "an orphan's offer isn't used up by a call that adopts its twin" {
   expect log.answers() == "timed out 1, timed out 6, done 504, done 524"
 }
 
+// The orphan's offer from 156ms, whose grace period ends at 171ms, arrives after the one from
+// 164ms.
+test "an offer that was overtaken doesn't hide the later one" {
+  log = run(parse("""
+    nodes web db1 db2
+    seed 7
+    latency 0ms to 12ms
+    grace 40ms
+    work scan $month on db1 db2
+      compute 500ms
+    at 0ms job web scan may within 1ms
+    at 0ms job web scan june within 600ms
+    at 130ms crash web
+    at 130ms restart web
+    at 156ms crash web
+    at 156ms restart web
+    """))
+
+  expect log.when(event => event is :adopted(request) and request.link.parent.restart == 2)
+    == "db2.0#1 190"
+}
+
 // The rough network's messages often overtake each other, and sometimes outlast a lease.
 table Weather | conditions: Conditions {
   instant     | Conditions { min_latency: 0ms, max_latency: 0ms }
