@@ -1,4 +1,6 @@
+import random
 import ./samples { call_id, first_request, task }
+import ./succession { Caller, Post }
 
 const hosts: Hosts = ["db1", "db2", "db3"]
 
@@ -102,4 +104,34 @@ test "no host is skipped if all would be, or for an offer" {
 
   for host in hosts { placement.avoid(host, 0ms, 150ms) }
   expect placement.next_hosts(4, 0ms) == "db1 db2 db3 db1"
+}
+
+// Each offer is sent no sooner than the last. In between, the orphan may have had another parent.
+test "a restarted caller goes by an orphan's last offer, in whatever order they arrive" (
+  seed: Int,
+) {
+  var rng = random.new(seed), sent = List<Offer>()
+  var last = copy with_offer_from_db3().offers[task("scan")][call_id("db3")]
+  rival = Offer { ..last, orphan: call_id("db2"), deadline: 900ms, grace_end: 1s, stale_at: 1s }
+  post = Post { link: last.link, failovers: 0 }
+  parent = Frozen.of(Caller { work: "page", post, predecessors: Predecessors() })
+  for _ in 0..rng.between(1, 3) {
+    sent.push(Offer { ..last, parent: if rng.chance(0.3) { parent } else { none } })
+    last.stale_at += 10ms * rng.below(2)
+    last.grace_end += 10ms * rng.below(2)
+    last.deadline += 10ms * rng.below(2)
+  }
+
+  sent.push(last)
+  rng.shuffle(edit sent)
+  (now, deadline) =
+    each((last.stale_at - 1ms, 2s), (last.grace_end - 1ms, 2s), (0ms, last.deadline - 1ms))
+
+  choices = [sent, [last]].map(offers => {
+    var placement = Placement()
+    for offer in offers + [rival] { placement.add_offer(offer) }
+    List.filled_by(2, _ => placement.choose(task("scan"), deadline, hosts, Restarts(), now))
+  })
+
+  expect choices[0] == choices[1]
 }
