@@ -48,7 +48,8 @@
   at all. Its heartbeats keep their times.
 - A request that reaches a matching orphan adopts it, offer or not.
 - Every caller puts off an orphan whose last offer was sent two heartbeats ago or more, since another
-  may have taken it. It still goes there if no other offer fits.
+  may have taken it. It still goes there if no other offer fits. If an orphan's offers overtake each
+  other, a restarted caller goes by the last that was sent, and a replacement by the last to arrive.
 - Of identical orphans with one deadline on one host, a restarted caller gets the newest first.
 - A caller ignores an offer once it knows that the orphan's node has restarted. An orphan that has
   already drawn a call draws another only if it offers itself again, and no other offer fits.

@@ -29,9 +29,21 @@ pub fn Placement.new() -> Placement {
   }
 }
 
+// Offers may overtake each other. One that's for a restarted caller gives way only to a later one.
 pub fn Placement.add_offer(edit self, offer: Offer) {
-  edit offers = if @taken.has(offer.orphan) { @repeats } else { @offers }
-  offers.get_or_insert(offer.task, Map())[offer.orphan] = offer
+  edit by_task = if @taken.has(offer.orphan) { @repeats } else { @offers }
+  edit offers = by_task.get_or_insert(offer.task, Map())
+  if offers.get(offer.orphan) is some(held) and held.parent is none and not is_later(offer, held) {
+    return
+  }
+
+  offers[offer.orphan] = offer
+}
+
+// None of an orphan's times ever moves earlier, and it may make two offers in one millisecond.
+fn is_later(offer: Offer, other: Offer) -> Bool {
+  (offer.stale_at, offer.grace_end, offer.deadline)
+    > (other.stale_at, other.grace_end, other.deadline)
 }
 
 // A message in the same millisecond counts as coming afterward, whichever was handled first.
