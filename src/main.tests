@@ -482,3 +482,20 @@ test "a restarted caller still goes to such an orphan if no other offer fits" wi
       """)
   })
 }
+
+test "a # inside an argument is part of it" with scenarios {
+  scenario = """
+    # A page that logs its visit.
+    nodes web api log
+    work page $order on api #a comment
+      try visit /a#top within 50ms # another
+    work visit $u on log
+      compute 2s
+    at 0ms job web page order#17 within 1s
+    """
+
+  with_tool(() => {
+    expect run_brief(scenario)
+      == printed("Job 1: page(order#17) on web, done at 54ms with result 00f60d8e")
+  })
+}
