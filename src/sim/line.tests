@@ -20,3 +20,38 @@ test "a name can't confuse the report" {
   expect line().name("zürich-2") == "zürich-2"
   expect line().name(each("a,b", "f(x)", "$x", "a{Char(u8(27))}")) fails Mistake { .. }
 }
+
+table Piece | text: Str {
+  letter    | "a"
+  parameter | "$"
+  accent    | "é"
+  hash      | "#"
+}
+
+table Gap | text: Str {
+  space   | " "
+  tab     | "\t"
+  wide    | "   "
+}
+
+test "every word before a comment is kept whole" (
+  endings: List<(Gap, List<Piece>)>,
+  comment: (Gap, List<Piece>)?,
+) {
+  var source = "call", words: List<Text> = ["call"]
+  for (gap, pieces) in endings {
+    word = "/{pieces.map(piece => piece.text).join("")}"
+    source.add("{gap.text}{word}")
+    words.push(word)
+  }
+
+  if comment is some((gap, pieces)) {
+    source.add("{gap.text}#{pieces.map(piece => piece.text).join("")} more words")
+  }
+
+  expect split_lines(source).map(each => each.words.join(" ")) == [words.join(" ")]
+}
+
+test "a line may be indented with any kind of space, if it's blank or a comment" {
+  expect split_lines("{each("", "\t", "\u{a0}", "\u{3000} ")}{each("", "#", "# a#b c")}") == []
+}
