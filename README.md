@@ -66,7 +66,8 @@ With failover on:
 NOTES.md has the details.
 
 ## Scenarios
-Each line says one thing, `#` begins a comment, and times look like `250ms` or `2s`.
+Each line says one thing, and times look like `250ms` or `2s`. A `#` at the start of a word begins a
+comment. Elsewhere it's part of the word, as in `order#17`.
 
 | Line | Meaning |
 |-|-|

@@ -8,14 +8,14 @@ const max_duration = 365 * 24h
 pub data Mistake { line_number: Int, message: Text }
 pub data Line { number: Int, words: List<Str> }
 
-// Leaves out comments and blank lines.
+// Leaves out blank lines, and comments, which begin with a `#` at the start of a word.
 pub fn split_lines(text: Str) -> List<Line> {
   var lines = List<Line>()
   for index, source in text.lines() {
-    (code, _) = source.cut('#')
-    if not code.is_blank() {
-      lines.push(Line { number: index + 1, words: code.words().list() })
-    }
+    if source.cut('#').0.is_blank() { continue }
+    var words = source.words().list()
+    if words.find_where(word => word.starts_with("#")) is some(comment) { words.truncate(comment) }
+    lines.push(Line { number: index + 1, words })
   }
 
   lines
