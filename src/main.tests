@@ -499,3 +499,28 @@ test "a # inside an argument is part of it" with scenarios {
       == printed("Job 1: page(order#17) on web, done at 54ms with result 00f60d8e")
   })
 }
+
+test "a failover time that's too short for adoption gets a warning" with scenarios {
+  scenario = """
+    nodes web api1 api2 db1 db2
+    latency 0ms
+    failover 100ms
+    work page $u on api1 api2
+      call query $u
+    work query $u on db1 db2
+      compute 500ms
+    at 0ms job web page ann within 700ms
+    at 0ms job web page bob within 700ms
+    at 310ms crash api1
+    """
+
+  with_tool(() => {
+    hasty = run_brief(scenario)
+    expect hasty.stderr.contains("adopt")
+    expect CommandResult { ..hasty, stderr: "" } == printed("""
+      Job 1: page(ann) on web, timed out at 700ms
+          400ms  web.0#1 gave up on api1 for page(ann), and called api2
+      Job 2: page(bob) on web, done at 500ms with result 9c36801f
+      """)
+  })
+}
