@@ -1,4 +1,5 @@
 // These tests run the real main on a simulated machine.
+import random
 import server/scenarios { CommandResult, run_command, start_command, write_file }
 
 const restart_example: [u8] = embed "../examples/restart.txt"
@@ -522,5 +523,47 @@ test "a failover time that's too short for adoption gets a warning" with scenari
           400ms  web.0#1 gave up on api1 for page(ann), and called api2
       Job 2: page(bob) on web, done at 500ms with result 9c36801f
       """)
+  })
+}
+
+// The job's scan runs on db2, and would start afresh on db1, where there's no time for it.
+fn expect_adoption_or_warning(lines: Str) {
+  outcome = run_brief("""
+    nodes web api1 api2 db1 db2; grace 2s
+    work page on api1 api2; call scan june
+    work scan $month on db1 db2; compute 1s
+    at 0ms job api1 scan may within 1ms
+    at 0ms job web page within 1300ms
+    {lines}
+    """)
+
+  expect outcome.stdout.contains("Job 2: page() on web, done") or outcome.stderr.contains("warning")
+}
+
+// api1 goes down for good, and the last acknowledgment from it may be lost.
+fn draw_outage(seed: Int) -> Text {
+  var rng = random.new(seed)
+  heartbeat = rng.between(3, 25)
+  latency = rng.below((heartbeat + 1) / 2)
+  lease = heartbeat * rng.between(2, 4)
+  crash = heartbeat * 20 + latency + 1
+  split = "at {crash}ms split web; at {crash + latency}ms heal"
+  """
+    seed {seed}; heartbeat {heartbeat}ms; lease {lease}ms
+    latency {[0, latency][rng.below(2)]}ms to {latency}ms
+    failover {lease + rng.below(heartbeat * 2)}ms
+    at {crash}ms crash api1; {if rng.chance(0.5) { split } else { "" }}
+    """
+}
+
+test "with no warning, a replacement adopts, even if an acknowledgment is lost" (seed: Int)
+    with scenarios {
+  with_tool(() => expect_adoption_or_warning(draw_outage(seed)))
+}
+
+test "the same holds in the first outages" with scenarios {
+  set_time_limit(120s)
+  with_tool(() => {
+    for seed in 0..100 { expect_adoption_or_warning(draw_outage(seed)) }
   })
 }
