@@ -23,7 +23,8 @@
 7. The report counts every millisecond of work once, as useful or as wasted.
 8. A caller uses at most one result for each call, and only from the host that it's asking at that moment.
 9. Without failover, nothing of it shows in a report: there are no acknowledgments, and no offers to
-   other hosts. With it, and no faults, loss or warnings, nobody gives up.
+   other hosts. With it, and no faults or loss, nobody gives up unless there's a warning that calls may
+   be orphaned or that callers may give up too soon.
 10. A tried child that times out never fails its parent, and never cancels its siblings.
 11. If nothing is lost from a restart on, and every round trip is shorter than a heartbeat, the restarted
     node knows of the orphans that it left by the time that it starts anything.

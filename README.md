@@ -84,9 +84,14 @@ comment. Elsewhere it's part of the word, as in `order#17`.
 | `failover 150ms` | Turns failover on, and has to be above the heartbeat. `run --failover TIME` sets or overrides it |
 | `latency 2ms`, `loss 0%`, `duplicates 0%`, `seed 1` | The network. These are the defaults. `latency 1ms to 8ms` gives a range |
 
-The lease should be longer than a heartbeat plus the time to pass a message down the deepest tree.
-The failover time should be at least the lease, and longer than a heartbeat plus the longest round
-trip. The program warns if either isn't. A scenario and a seed always give the same report.
+A scenario and a seed always give the same report. The program warns, gives the time that would be
+enough, and still runs, unless:
+- The lease is longer than a heartbeat plus the time to pass a message down the deepest tree.
+  Otherwise healthy calls may be orphaned.
+- The failover time is at least the lease, and longer than a heartbeat plus the longest round trip.
+  Otherwise callers may give up too soon.
+- The failover time is longer than the lease plus a heartbeat plus the longest latency. Otherwise a
+  replacement may come too soon to adopt.
 
 ## What's proved, and what's tested
 Each proof is about one step of one node, by what that node knows, and says nothing of a step that

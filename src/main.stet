@@ -59,6 +59,16 @@ fn warn_of_short_failover(scenario: Scenario) {
   )
 }
 
+fn warn_of_early_replacement(scenario: Scenario) {
+  failover = scenario.timing.failover else return
+  needed = scenario.offer_time()
+  if failover > needed { return }
+  io.print_error(
+    "orphans: warning: replacements may come too soon to adopt unless the failover time is over "
+      + "{needed} ({needed + 1ms} or more)"
+  )
+}
+
 fn run(file: cli.FileOrDash, options: Run) -> u8 {
   bytes = (io.reader_or_stdin(file.path()).read_all()) catch e { return report_error(2, "{e}") }
   text = bytes.utf8() else return report_error(1, "the scenario isn't UTF-8")
@@ -75,6 +85,7 @@ fn run(file: cli.FileOrDash, options: Run) -> u8 {
 
   warn_of_short_lease(scenario)
   warn_of_short_failover(scenario)
+  warn_of_early_replacement(scenario)
   log = simulation.run(scenario)
   if options.brief { return print(report.brief_report(log)) }
   print(if options.totals { report.totals_report(log) } else { report.full_report(log) })

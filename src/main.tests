@@ -153,18 +153,24 @@ test "a failover time has to be above the heartbeat" with scenarios {
   })
 }
 
+fn adoption_warning(ms: Int) -> Text {
+  "orphans: warning: replacements may come too soon to adopt unless the failover time is over "
+    + "{ms}ms ({ms + 1}ms or more)\n"
+}
+
 test "a failover time that's short for the lease or the network gets a warning" with scenarios {
   slow = "nodes a; latency 1ms to 40ms"
   with_tool(() => {
     expect run_brief("{slow}; failover 105ms") == CommandResult {
       exit_code: 0,
       stderr: "orphans: warning: callers may give up too soon unless the failover time is at least "
-        + "the lease (100ms) and over 105ms\n",
+        + "the lease (100ms) and over 105ms\n{adoption_warning(165)}",
     }
 
-    expect run_brief("{slow}; failover 105ms", "--failover 106ms").stderr == ""
-    expect run_brief(pages, "--failover 99ms").stderr.contains("warning")
-    expect run_brief(pages, "--failover 100ms").stderr == ""
+    expect run_brief("{slow}; failover 105ms", "--failover 106ms").stderr == adoption_warning(165)
+    expect run_brief(pages, "--failover 99ms").stderr.contains("warning: callers may give up")
+    expect run_brief(pages, "--failover {each(100, 127)}ms").stderr == adoption_warning(127)
+    expect run_brief(pages, "--failover 128ms").stderr == ""
   })
 }
 
@@ -226,7 +232,9 @@ test "a job that's cut off comes round to its first host" with scenarios {
     """
 
   with_tool(() => {
-    expect run_brief(scenario) == printed("""
+    outcome = run_brief(scenario)
+    expect outcome.stderr == adoption_warning(127)
+    expect CommandResult { ..outcome, stderr: "" } == printed("""
       Job 1: page(ann) on web, done at 438ms with result 184d9036
           224ms  web.0#1 gave up on api1 for page(ann), and called api2
           344ms  web.0#1 gave up on api2 for page(ann), and called api1
@@ -517,7 +525,7 @@ test "a failover time that's too short for adoption gets a warning" with scenari
 
   with_tool(() => {
     hasty = run_brief(scenario)
-    expect hasty.stderr.contains("adopt")
+    expect hasty.stderr == adoption_warning(125)
     expect CommandResult { ..hasty, stderr: "" } == printed("""
       Job 1: page(ann) on web, timed out at 700ms
           400ms  web.0#1 gave up on api1 for page(ann), and called api2

@@ -204,6 +204,7 @@ test "the rules hold in the first odd scenarios with failover" {
   for seed in 0..1000 { _ = run(odd_scenario(seed, has_failover: true)) }
 }
 
+// The warning about adoption is no excuse, so the failover time here may get it.
 test "with no faults, loss or warnings, nobody gives up" (seed: Int) {
   var scenario = parse(odd_scenario(seed))
   scenario.actions.retain(((_, action)) => action is :submit(_))

@@ -29,3 +29,9 @@ pub fn Scenario.renewal_time(self) -> Duration {
 pub fn Scenario.acknowledgment_time(self) -> Duration {
   @timing.heartbeat + @conditions.max_latency * 2
 }
+
+// The longest from a caller's last acknowledgment until the orphans below its dead host are on
+// offer. It allows for one lost acknowledgment, in which case their lease is a heartbeat newer.
+pub fn Scenario.offer_time(self) -> Duration {
+  @timing.lease + @timing.heartbeat + @conditions.max_latency
+}
