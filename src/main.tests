@@ -575,3 +575,30 @@ test "the same holds in the first outages" with scenarios {
     for seed in 0..100 { expect_adoption_or_warning(draw_outage(seed)) }
   })
 }
+
+test "a restart with a round trip of one heartbeat gets a warning" with scenarios {
+  scenario = """
+    nodes web db1 db2
+    heartbeat 20ms
+    latency 10ms
+    work scan $m on db1 db2
+      compute 500ms
+    at 0ms job web scan may within 5s
+    at 600ms job web scan june within 800ms
+    at 1000ms crash web
+    at 1010ms restart web
+    """
+
+  with_tool(() => {
+    slow = run_brief(scenario)
+    expect slow.stderr.contains("heartbeat")
+    expect CommandResult { ..slow, stderr: "" } == printed("""
+      Job 1: scan(may) on web, done at 520ms with result 31066398
+      Job 2: scan(june) on web, timed out at 1400ms
+      """)
+    expect run_brief(scenario.replace("heartbeat 20ms", "heartbeat 21ms")) == printed("""
+      Job 1: scan(may) on web, done at 520ms with result 31066398
+      Job 2: scan(june) on web, done at 1120ms with result 940de383
+      """)
+  })
+}
