@@ -602,3 +602,25 @@ test "a restart with a round trip of one heartbeat gets a warning" with scenario
       """)
   })
 }
+
+// The longest round trip is from about half a heartbeat to two.
+fn draw_restart(seed: Int) -> Text {
+  var rng = random.new(seed)
+  heartbeat = rng.between(2, 25)
+  latency = rng.between(heartbeat / 4, heartbeat)
+  """
+    seed {seed}; heartbeat {heartbeat}ms; latency {[0, latency][rng.below(2)]}ms to {latency}ms
+    at 500ms crash api1; at {500 + rng.below(200)}ms restart api1
+    """
+}
+
+test "with no warning, a restarted caller adopts" (seed: Int) with scenarios {
+  with_tool(() => expect_adoption_or_warning(draw_restart(seed)))
+}
+
+test "the same holds in the first restarts" with scenarios {
+  set_time_limit(120s)
+  with_tool(() => {
+    for seed in 0..100 { expect_adoption_or_warning(draw_restart(seed)) }
+  })
+}
