@@ -44,7 +44,8 @@
   caller and its host both crash, the call may land on another replica. It doesn't replace the old call,
   and can't adopt its children.
 - A restarted node waits one heartbeat for offers before it starts anything. If a round trip takes
-  longer, it may choose another replica before the offer comes, and there's no warning.
+  that long or longer, it may choose another replica before the offer comes. Any `restart` line then
+  gets a warning, whether or not its node left an orphan.
 - An orphan answers the announcement of a restart with an extra offer, if it offers itself to that node
   at all. Its heartbeats keep their times.
 - A request that reaches a matching orphan adopts it, offer or not.

@@ -92,6 +92,8 @@ enough, and still runs, unless:
   Otherwise callers may give up too soon.
 - The failover time is longer than the lease plus a heartbeat plus the longest latency. Otherwise a
   replacement may come too soon to adopt.
+- The heartbeat is longer than the longest round trip, if there's a restart. Otherwise a restarted
+  caller may miss its orphans.
 
 ## What's proved, and what's tested
 Each proof is about one step of one node, by what that node knows, and says nothing of a step that

@@ -69,6 +69,16 @@ fn warn_of_early_replacement(scenario: Scenario) {
   )
 }
 
+// A restarted node waits one heartbeat for the answers to its announcement.
+fn warn_of_short_heartbeat(scenario: Scenario) {
+  needed = scenario.longest_round_trip()
+  if scenario.timing.heartbeat > needed or not scenario.has_restart() { return }
+  io.print_error(
+    "orphans: warning: restarted callers may miss their orphans unless the heartbeat is over "
+      + "{needed} ({needed + 1ms} or more)"
+  )
+}
+
 fn run(file: cli.FileOrDash, options: Run) -> u8 {
   bytes = (io.reader_or_stdin(file.path()).read_all()) catch e { return report_error(2, "{e}") }
   text = bytes.utf8() else return report_error(1, "the scenario isn't UTF-8")
@@ -86,6 +96,7 @@ fn run(file: cli.FileOrDash, options: Run) -> u8 {
   warn_of_short_lease(scenario)
   warn_of_short_failover(scenario)
   warn_of_early_replacement(scenario)
+  warn_of_short_heartbeat(scenario)
   log = simulation.run(scenario)
   if options.brief { return print(report.brief_report(log)) }
   print(if options.totals { report.totals_report(log) } else { report.full_report(log) })

@@ -591,7 +591,11 @@ test "a restart with a round trip of one heartbeat gets a warning" with scenario
 
   with_tool(() => {
     slow = run_brief(scenario)
-    expect slow.stderr.contains("heartbeat")
+    expect slow.stderr
+      == "orphans: warning: restarted callers may miss their orphans unless the heartbeat is over "
+        + "20ms (21ms or more)\n"
+    expect run_brief(scenario.replace("latency 10ms", "latency 1ms to 10ms")).stderr == slow.stderr
+    expect run_brief(scenario.replace("at 1010ms restart web", "")).stderr == ""
     expect CommandResult { ..slow, stderr: "" } == printed("""
       Job 1: scan(may) on web, done at 520ms with result 31066398
       Job 2: scan(june) on web, timed out at 1400ms

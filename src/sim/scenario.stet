@@ -25,10 +25,14 @@ pub fn Scenario.renewal_time(self) -> Duration {
   @timing.heartbeat + @conditions.max_latency * depth
 }
 
-// The longest that a caller can go without an acknowledgment from a healthy host.
-pub fn Scenario.acknowledgment_time(self) -> Duration {
-  @timing.heartbeat + @conditions.max_latency * 2
+pub fn Scenario.has_restart(self) -> Bool {
+  @actions.any(((_, action)) => action is :fault(:restart(_)))
 }
+
+pub fn Scenario.longest_round_trip(self) -> Duration { @conditions.max_latency * 2 }
+
+// The longest that a caller can go without an acknowledgment from a healthy host.
+pub fn Scenario.acknowledgment_time(self) -> Duration { @timing.heartbeat + @longest_round_trip() }
 
 // The longest from a caller's last acknowledgment until the orphans below its dead host are on
 // offer. It allows for one lost acknowledgment, in which case their lease is a heartbeat newer.
