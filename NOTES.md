@@ -5,10 +5,6 @@
   is used only if no other fits. A replacement has always tried the stale one first, so every caller
   does, since the ticket asks for one rule and keeps the reports of runs with no restart. That can miss
   an adoption, if the stale one has gone and the first call never reached the other.
-- **Should a tried child that answers in time change its parent's result?** The ticket gives the result
-  only for one that times out. A crash or a split can decide which happens, and rule 6 says that they
-  never change a result. So a tried child's value is never part of its parent's result, though it's
-  collected and its work is useful. To make it part, rule 6 would need an exception for `try`.
 
 ## Rules that must always hold
 1. A call has at most one current parent, and is taken only from one that has died or been given up on.
@@ -27,7 +23,9 @@
    be orphaned or that callers may give up too soon.
 10. A tried child that times out never fails its parent, and never cancels its siblings.
 11. If nothing is lost from a restart on, and every round trip is shorter than a heartbeat, the restarted
-    node knows of the orphans that it left by the time that it starts anything.
+    node knows of the orphans that it left by the time that it starts anything. So with no warning, split
+    or loss, its work never starts afresh for want of an offer from one of them.
+12. A tried child's value is never part of its parent's result.
 
 ## Other rules
 - All nodes read one clock, and a node can compute any number of calls at once.
@@ -74,6 +72,7 @@
 - A parent goes on without a tried child at that child's deadline, even while it's computing, or when
   it collects the child's report that it timed out. An orphan collects nothing, so it goes on only at
   the deadline.
+- A tried child that answers in time is collected, and its work is useful.
 - A tried child that reports a timeout has no value to collect, so its work is wasted, as timed out.
 - A child that's left at its deadline is sent no release, since it stops then by itself.
 - `try` with `within 0ms` takes no host's turn. Even an orphan goes past it at once.
@@ -86,7 +85,8 @@
 - A host at once acknowledges each request that starts, renews or adopts a call, and no other.
 - A caller gives up after the failover time, counted from the latest of its first request since choosing
   the host, its last acknowledgment from there, and its own adoption. An acknowledgment or result that
-  arrives exactly then is too late. A caller that times out or is orphaned just then doesn't give up.
+  arrives exactly then is too late. A caller that times out just then, or whose lease runs out, doesn't
+  give up. One that news of a restart orphans in that same millisecond may.
 - It at once calls the next host in the work's list, with the same arguments and deadline, and counts
   its heartbeats from then. A host that's listed twice counts only where it's first listed. Work with
   one host never fails over, and neither does an orphan.

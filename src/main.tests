@@ -628,3 +628,26 @@ test "the same holds in the first restarts" with scenarios {
     for seed in 0..100 { expect_adoption_or_warning(draw_restart(seed)) }
   })
 }
+
+test "a page has the same result whether or not its tried call answers" with scenarios {
+  scenario = """
+    nodes web api db log
+    work page $u on api
+      try visit $u within 50ms
+      call query $u
+    work visit $u on log
+      compute 10ms
+    work query $u on db
+      compute 100ms
+    at 0ms job web page ann within 1s
+    at 200ms crash log
+    at 300ms job web page ann within 1s
+    """
+
+  with_tool(() => {
+    expect run_brief(scenario) == printed("""
+      Job 1: page(ann) on web, done at 108ms with result 184d9036
+      Job 2: page(ann) on web, done at 408ms with result 184d9036
+      """)
+  })
+}

@@ -95,6 +95,18 @@ test "an orphan doesn't fail over, and counts afresh from its adoption" {
   expect log.story() == "db1 to db2 517, done 923"
 }
 
+// The page is due to give up at 256ms, and the news takes 2ms.
+test "a caller may still give up in the millisecond in which news of a restart orphans it" {
+  (restart, story) = each((253, "done 508"), (254, "db1 to db2 256, timed out 700"))
+  log = run("""
+    nodes web api db1 db2; failover 150ms; work page on api; call query
+    work query on db1 db2; compute 500ms; at 0ms job web page within 700ms
+    at 110ms split db1; at 240ms crash web; at {restart}ms restart web; at 260ms heal
+    """)
+
+  expect log.story() == story
+}
+
 test "later jobs skip the silent host until it's heard from, but a failover doesn't" {
   jobs = [300, 310, 1010].map(ms => "at {ms}ms job web scan within 2s").join("; ")
   outage = "{scan_job}; failover 150ms; at 0ms crash db1; {jobs}"
