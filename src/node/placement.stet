@@ -127,7 +127,7 @@ fn take_best(
 ) -> CallId? {
   edit offers = by_task.get(task) else return none
   offers.retain((_, offer) => now < min(offer.grace_end, offer.deadline))
-  var best: Offer? = none
+  var best: read Offer? = none
   for _, offer in offers {
     if offer.parent is some(parent) and not replaced.has(offer.link.parent, parent.post) {
       continue
@@ -137,7 +137,7 @@ fn take_best(
     if offer.deadline <= deadline and is_better { best = offer }
   }
 
-  chosen = try best
-  offers.swap_remove(chosen.orphan)
-  chosen.orphan
+  chosen = copy (try best).orphan
+  offers.swap_remove(chosen)
+  chosen
 }
