@@ -51,7 +51,9 @@ together. With failover on, the totals count the failovers too.
   job extends the lease at each heartbeat, and calls pass it down unchanged.
 - A call is an orphan once its lease runs out, or its node hears that an ancestor's node restarted.
 - An orphan keeps computing, but starts no calls and publishes nothing. It offers itself to its
-  caller's node, which sends its next identical call there.
+  caller's node, which sends its next identical call there. A caller puts off an orphan whose last
+  offer was sent two heartbeats ago or more.
+- A restarted node announces itself and waits one heartbeat, while its orphans answer with offers.
 - Adoption spreads down the tree, as each call takes its own children back.
 - An orphan that isn't adopted in its grace period is canceled, and cancels its children. Those that
   it can't reach stop by themselves, since their leases have run out too.
@@ -94,6 +96,22 @@ enough, and still runs, unless:
   replacement may come too soon to adopt.
 - The heartbeat is longer than the longest round trip, if there's a restart. Otherwise a restarted
   caller may miss its orphans.
+
+## Limits
+A job can time out beside work that it could have had, unless the failover time is over the lease plus
+a heartbeat plus the longest latency (127ms by default), and the heartbeat is over the longest round
+trip (4ms by default). Those two get warnings. These don't:
+- A `try` with no `within` doesn't protect a job from a dead host. Its parent waits until its own deadline.
+- A tried child that fails as an orphan is run again, since its parent never hears of it.
+- An adoption can fail a job, since a child's `within` keeps running while it's an orphan. Without
+  failover, so can an offer from a host that then goes down for good.
+- An adoption may be missed if a caller and its host both crash, if offers are lost, or if an orphan
+  has just gone or has drawn a call that never reached it.
+- A restarted caller may adopt the call that it had given up on, and not the replacement that holds the work.
+- A job whose node is down at its deadline is reported as timing out at the restart, and one that's
+  given to a node that's down is dropped.
+- With failover and hosts that stay down, memory grows by about 400 MB for each simulated day of a
+  job's deadline.
 
 ## What's proved, and what's tested
 Each proof is about one step of one node, by what that node knows, and says nothing of a step that
@@ -147,9 +165,11 @@ totals are the sums of the accounts, and useful and wasted work add up to all of
 **Where those proofs stop.** These parts of the same rules are only tested:
 - *Messages:* that a node acts on each one at all, and that it answers a reply or an offer with a
   release only when that child is no longer wanted.
-- *Adoption:* that a caller finds an orphan which it could adopt. REVIEWS.md has cases where it doesn't.
+- *Adoption:* that an orphan answers a restart with an offer, and that a caller finds an orphan which it
+  could adopt. The limits above have cases where it doesn't.
 - *Children:* that `within` sets a child's deadline, that a call takes a child's result if it's in time
-  and refuses it if it's late, and what the call's own result is.
+  and refuses it if it's late, and what the call's own result is, including that it leaves out a tried
+  child's value.
 - *Tries:* that `try` starts its child and marks it as tried, that a reported timeout makes the parent
   go on, and that no other message does.
 - *Failover:* that acknowledgments are sent and reach the right record, when failovers happen in a run,
@@ -171,14 +191,17 @@ and are run with and without failover, and with half their calls turned into tri
 - Each call's useful, saved or wasted milliseconds in the report, and their totals, are compared with
   a count from that model. Finishing times on a perfect network are compared with another.
 - With no faults or loss, a lease that gets no warning makes no orphans, and with a failover time that
-  gets none either, nobody gives up.
+  gets none about giving up too soon, nobody gives up.
 
-Other random runs restart a caller and its replicas without failover, on a network that has one short
-latency and loses nothing. They check that work never starts afresh while an orphan could be adopted
-for it. Others take replicas down for good, and check that too, and that callers give up on time and
-every job is done. Others put the same work through many short crashes and splits, in front of the
-observer. The causes of waste, skipping a silent host, the parser and most of the report's text are
-tested by examples.
+Other random runs restart a caller and its replicas, on a network that has one short latency and loses
+nothing. They check that work never starts afresh while an orphan could be adopted for it, even as
+grace periods end, or with failover, where the caller can know. Others take replicas down for good,
+and check that too, and that callers give up on time and every job is done. Others draw the heartbeat,
+a range of latencies and the failover time, and check that one job's orphan is adopted after a restart
+or an outage unless there's a warning. Others put the same work through many short crashes and splits,
+in front of the observer. Offers that overtake each other, and where a comment begins, are tested on
+drawn inputs. The causes of waste, skipping a silent host, the rest of the parser and most of the
+report's text are tested by examples.
 
 ## The code
 src/node has the rules, which use no clock or network of their own. Start with custody.stet, and

@@ -1,4 +1,6 @@
 # Reviews
+Each describes the program as it was then. Bugs 1 to 5 and points 1, 4 and 9 have since been fixed,
+given a warning or made rules, and README.md lists the other points as limits.
 
 ## 2027-01-09, at c9886f4
 Two bugs, both missed adoptions: a job times out while the work that it needs waits, on offer, on
