@@ -554,7 +554,7 @@ fn draw_outage(seed: Int) -> Text {
   heartbeat = rng.between(3, 25)
   latency = rng.below((heartbeat + 1) / 2)
   lease = heartbeat * rng.between(2, 4)
-  crash = heartbeat * 20 + latency + 1
+  crash = 500.round_up(heartbeat) + latency + 1
   split = "at {crash}ms split web; at {crash + latency}ms heal"
   """
     seed {seed}; heartbeat {heartbeat}ms; lease {lease}ms
