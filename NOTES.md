@@ -1,11 +1,5 @@
 # Notes
 
-## Open questions about the spec
-- **Which comes last: a stale offer, or a fresh one from an orphan that has already drawn a call?** Each
-  is used only if no other fits. A replacement has always tried the stale one first, so every caller
-  does, since the ticket asks for one rule and keeps the reports of runs with no restart. That can miss
-  an adoption, if the stale one has gone and the first call never reached the other.
-
 ## Rules that must always hold
 1. A call has at most one current parent, and is taken only from one that has died or been given up on.
 2. An orphan is adopted only for identical work and arguments, and only during its grace period.
@@ -52,7 +46,8 @@
   other, a restarted caller goes by the last that was sent, and a replacement by the last to arrive.
 - Of identical orphans with one deadline on one host, a restarted caller gets the newest first.
 - A caller ignores an offer once it knows that the orphan's node has restarted. An orphan that has
-  already drawn a call draws another only if it offers itself again, and no other offer fits.
+  already drawn a call draws another only if it offers itself again, and no other offer fits, not even
+  a stale one.
 - A result that arrives exactly at the deadline is late. Unless it's tried, a child that times out
   fails its parent, and its siblings are canceled. The failure goes up to the nearest `try`, or else to
   the job. An orphan that has failed is canceled at once.

@@ -74,6 +74,16 @@ test "an offer that's repeated after it was taken still beats a turn" {
   expect placement.choose(task("scan"), 1s, hosts, Restarts(), 30ms) == "db1"
 }
 
+test "a stale offer comes before a fresh one from an orphan that has already drawn a call" {
+  var placement = with_offer_from_db3()
+  offer = copy placement.offers[task("scan")][call_id("db3")]
+  expect placement.next_hosts(1, 0ms) == "db3"
+
+  placement.add_offer(Offer { ..offer, stale_at: 200ms })
+  placement.add_offer(Offer { ..offer, orphan: call_id("db2") })
+  expect placement.next_hosts(3, 100ms) == "db2 db3 db1"
+}
+
 fn Placement.next_hosts(edit self, count: Int, now: Time) -> Text {
   List.filled_by(count, _ => @choose(task("scan"), 9s, hosts, Restarts(), now)).join(" ")
 }
