@@ -651,3 +651,315 @@ test "a page has the same result whether or not its tried call answers" with sce
       """)
   })
 }
+
+test "the report traces a child that's adopted beside one that's canceled" with scenarios {
+  scenario = """
+    nodes web api db rates
+    work invoice $c on api
+      compute 20ms
+      call scan $c within 900ms
+      call quote $now
+    work scan $c on db
+      compute 700ms
+    work quote $t on rates
+      compute 400ms
+    at 0ms job web invoice acme within 3s
+    at 200ms crash api
+    at 240ms restart api
+    """
+
+  with_tool(() => {
+    expect run_command("run -", input: scenario) == printed("""
+      Faults
+          200ms  api crashed
+          240ms  api restarted
+
+      Job 1: invoice(acme) on web, done at 728ms with result 8dc65307
+      └─ web.0#1 attempt at 0ms, deadline 3000ms
+         ├─ api.0#1 invoice(acme): 20ms wasted, lost in a crash
+         │  │     2ms  started by web.0#1, deadline 3000ms
+         │  │   200ms  lost in a crash
+         │  ├─ db.0#1 scan(acme): adopted, see api.1#1
+         │  └─ rates.0#1 quote(22ms): 400ms wasted, canceled as an orphan
+         │          24ms  started by api.0#1, deadline 3000ms
+         │         242ms  orphaned: its caller restarted, grace until 542ms
+         │         424ms  finished
+         │         542ms  canceled: nobody adopted it
+         └─ api.1#1 invoice(acme): 20ms useful
+            │   277ms  started by web.0#1, deadline 3000ms
+            │   726ms  finished
+            │   726ms  published to web.0#1
+            │   728ms  collected by web.0#1
+            │   730ms  released by its parent
+            ├─ db.0#1 scan(acme): 700ms useful, 275ms of it saved
+            │       24ms  started by api.0#1, deadline 922ms
+            │      242ms  orphaned: its caller restarted, grace until 542ms
+            │      299ms  adopted by api.1#1, deadline 1197ms
+            │      724ms  finished
+            │      724ms  published to api.1#1
+            │      726ms  collected by api.1#1
+            │      728ms  released by its parent
+            └─ rates.0#2 quote(297ms): 400ms useful
+                   299ms  started by api.1#1, deadline 3000ms
+                   699ms  finished
+                   699ms  published to api.1#1
+                   701ms  collected by api.1#1
+                   703ms  released by its parent
+
+      Jobs                             1
+        done                           1
+        timed out                      0
+        unanswered                     0
+      Calls                            5
+        never orphaned                 3
+        orphaned and adopted           1
+        orphaned and stopped           1
+      Messages                       151
+      Work                       1,540ms
+        useful                   1,120ms
+          saved by adoption        275ms
+        wasted                     420ms
+          lost in a crash           20ms
+          canceled as an orphan    400ms
+          timed out                  0ms
+          no longer wanted           0ms
+      """)
+  })
+}
+
+test "the report traces a tree that nobody comes back for, and a job that's dropped"
+    with scenarios {
+  scenario = """
+    nodes web api db
+    work report on api
+      call scan
+    work scan on db
+      compute 2s
+    at 0ms job web report within 5s
+    at 110ms crash web
+    at 110ms split db
+    at 200ms job web report within 5s
+    """
+
+  with_tool(() => {
+    expect run_command("run -", input: scenario) == printed("""
+      Faults
+          110ms  web crashed
+          110ms  a split cut off db
+
+      Job 1: report() on web, unanswered because its node never came back
+      └─ web.0#1 attempt at 0ms, deadline 5000ms
+         └─ api.0#1 report(): 0ms wasted, canceled as an orphan
+            │     2ms  started by web.0#1, deadline 5000ms
+            │   200ms  orphaned: its lease ran out, grace until 500ms
+            │   500ms  canceled: nobody adopted it
+            └─ db.0#1 scan(): 496ms wasted, canceled as an orphan
+                     4ms  started by api.0#1, deadline 5000ms
+                   200ms  orphaned: its lease ran out, grace until 500ms
+                   500ms  canceled: nobody adopted it
+
+      Job 2: report() on web, unanswered because its node was down
+
+      Jobs                           2
+        done                         0
+        timed out                    0
+        unanswered                   2
+      Calls                          2
+        never orphaned               0
+        orphaned and adopted         0
+        orphaned and stopped         2
+      Messages                      42
+      Work                       496ms
+        useful                     0ms
+          saved by adoption        0ms
+        wasted                   496ms
+          lost in a crash          0ms
+          canceled as an orphan  496ms
+          timed out                0ms
+          no longer wanted         0ms
+      """)
+  })
+}
+
+test "the report traces a try and a call that are given no time" with scenarios {
+  scenario = """
+    nodes web api db
+    work page on api
+      call scan
+      try scan within 0ms
+      compute 30ms
+      call scan within 0ms
+    work scan on db
+      compute 200ms
+    at 0ms job web page within 1s
+    """
+
+  with_tool(() => {
+    expect run_command("run -", input: scenario) == printed("""
+      Job 1: page() on web, timed out at 34ms
+      └─ web.0#1 attempt at 0ms, deadline 1000ms
+         └─ api.0#1 page(): 30ms wasted, timed out
+            │     2ms  started by web.0#1, deadline 1000ms
+            │     2ms  went on without scan()
+            │    32ms  failed: a descendant timed out
+            │    32ms  published to web.0#1
+            │    34ms  collected by web.0#1
+            │    36ms  released by its parent
+            └─ db.0#1 scan(): 30ms wasted, no longer wanted
+                     4ms  started by api.0#1, deadline 1000ms
+                    34ms  released by its parent
+
+      Jobs                          1
+        done                        0
+        timed out                   1
+        unanswered                  0
+      Calls                         2
+        never orphaned              2
+        orphaned and adopted        0
+        orphaned and stopped        0
+      Messages                      9
+      Work                       60ms
+        useful                    0ms
+          saved by adoption       0ms
+        wasted                   60ms
+          lost in a crash         0ms
+          canceled as an orphan   0ms
+          timed out              30ms
+          no longer wanted       30ms
+      """)
+  })
+}
+
+test "a restarted caller gets the newest of its identical orphans first" with scenarios {
+  scenario = """
+    nodes web db
+    work scan on db
+      compute 500ms
+    at 0ms job web scan within 1s
+    at 40ms job web scan within 960ms
+    at 110ms crash web
+    at 150ms restart web
+    """
+
+  with_tool(() => {
+    expect run_command("run - --brief", input: scenario) == printed("""
+      Job 1: scan() on web, done at 544ms with result f0cb074b
+      Job 2: scan() on web, done at 504ms with result f0cb074b
+      """)
+  })
+}
+
+test "a seed decides a run on a poor network" with scenarios {
+  scenario = """
+    nodes web api1 api2 db1 db2
+    latency 1ms to 8ms
+    loss 10%
+    duplicates 10%
+    failover 150ms
+    work page $u on api1 api2
+      compute 20ms
+      call query $u
+      call query $u
+    work query $u on db1 db2
+      compute 900ms
+    at 0ms job web page ann within 3s
+    at 10ms job web page ann within 3s
+    at 20ms job web page ann within 3s
+    at 110ms crash api1
+    at 400ms restart api1
+    at 500ms crash web
+    at 560ms restart web
+    """
+
+  with_tool(() => {
+    expect run_command("run - --totals --seed 3", input: scenario) == printed("""
+      Jobs                             3
+        done                           3
+        timed out                      0
+        unanswered                     0
+      Calls                           14
+        never orphaned                 5
+        orphaned and adopted           6
+        orphaned and stopped           3
+      Failovers                        2
+      Messages                     1,033
+      Work                       7,195ms
+        useful                   5,460ms
+          saved by adoption      2,214ms
+        wasted                   1,735ms
+          lost in a crash           40ms
+          canceled as an orphan  1,695ms
+          timed out                  0ms
+          no longer wanted           0ms
+      """)
+  })
+}
+
+test "a seed decides a generated scenario" with scenarios {
+  with_tool(() => {
+    expect run_command("generate --seed 7 --nodes 3 --jobs 2 --faults 2") == printed("""
+      nodes n1 n2 n3
+      seed 7
+      latency 1ms to 8ms
+      loss 2%
+      duplicates 2%
+
+      work report $key on n3 n2
+        compute 36ms
+        call invoice $key
+        wait
+        compute 19ms
+        call scan $key
+
+      work invoice $key on n3 n2
+        compute 49ms
+        call search $key within 720ms
+
+      work search $key on n3 n2
+        compute 93ms
+        call price $now
+
+      work price $key on n1 n2
+        compute 134ms
+        call scan $key
+        call fetch $key
+        wait
+        compute 25ms
+
+      work scan $key on n1 n3
+        compute 19ms
+        call fetch $key
+        call fetch $key
+
+      work fetch $key on n3 n2
+        compute 128ms
+
+      at 0ms job n3 search acme within 3s
+      at 100ms job n3 search birch within 4s
+      at 100ms crash n2
+      at 569ms restart n2
+      at 200ms crash n3
+      at 548ms restart n3
+      """)
+  })
+}
+
+test "a scenario that gets the lease's warning is still run" with scenarios {
+  scenario = """
+    nodes web db
+    latency 40ms
+    lease 65ms
+    \u{a0}# A comment after a no-break space.
+    work scan on db
+      compute 100ms
+    at 0ms job web scan within 1s
+    """
+
+  with_tool(() => {
+    expect run_brief(scenario) == CommandResult {
+      exit_code: 0,
+      stdout: "Job 1: scan() on web, done at 180ms with result f0cb074b\n",
+      stderr: "orphans: warning: healthy calls may be orphaned unless the lease is over 65ms\n",
+    }
+  })
+}
