@@ -3,8 +3,9 @@ import ./child { Child, child_deadline, patience_for }
 import ./context { Context }
 import ./custody { Custody, Reply, orphan_cause }
 import ./effects { Ending, Message, Outbox }
+import ./offers { Offer, for_each_recipient }
 import ./placement { Placement }
-import ./protocol { Acknowledgment, CallId, Link, NodeName, Offer, Outcome, Request, Time }
+import ./protocol { Acknowledgment, CallId, Link, NodeName, Outcome, Request, Time }
 import ./work { Invocation, result_of }
 
 pub type Call {
@@ -413,8 +414,10 @@ pub spec fn Call.may_send(self, to: NodeName, message: Message) -> Bool {
       and reply.call == @id
       and reply.outcome == @outcome
     :offer(offer) => @custody.is_orphan()
-      and offer.parent == if to == own.link.parent.node { none } else { own.caller }
-      and (to == own.link.parent.node or own.caller is not none)
+      and match offer.audience {
+        :restarted_caller => to == own.link.parent.node
+        :replacement(parent) => to != own.link.parent.node and own.caller == parent
+      }
       and offer.orphan == @id
       and offer.task == own.task
     :release(_) => @is_own_release(message)
@@ -432,8 +435,8 @@ fn Call.send_heartbeat(edit self, context: Context, edit out: Outbox) {
   }
 
   link = @custody.request.link
-  if @custody.grace_end is some(grace_end) {
-    @send_offers(grace_end, context, edit out)
+  if @custody.is_orphan() {
+    @send_offers(context, edit out, _ => true)
   } else if @outcome is some(outcome) {
     reply = @custody.publish(@id, outcome, context.restarts, context.now)
       else panic("a call that has just passed its review may publish")
@@ -449,31 +452,21 @@ fn Call.send_heartbeat(edit self, context: Context, edit out: Outbox) {
   }
 }
 
-fn Call.send_offers(self, grace_end: Time, context: Context, edit out: Outbox) {
-  home = @custody.request.link.parent.node
-  @send_offer(home, grace_end, context, edit out)
-
-  caller = @custody.request.caller else return
-  for host in Set.of(context.catalog[caller.work].hosts) {
-    if host != home { @send_offer(host, grace_end, context, edit out) }
-  }
-}
-
 // Makes an extra offer to one node, if the call is an orphan that offers itself there.
 pub fn Call.repeat_offer(self, node: NodeName, context: Context, edit out: Outbox) {
   claim out.has_only_added(old out, (to, message) => @may_send(to, message))
 
-  grace_end = @custody.grace_end else return
-  Request { link, caller, .. } = @custody.request
-  is_replica = caller is some(parent) and context.catalog[parent.work].hosts.has(node)
-  if node == link.parent.node or is_replica { @send_offer(node, grace_end, context, edit out) }
+  @send_offers(context, edit out, recipient => recipient == node)
 }
 
-fn Call.send_offer(self, to: NodeName, grace_end: Time, context: Context, edit out: Outbox) {
-  Request { link, task, deadline, caller, .. } = @custody.request
+fn Call.send_offers(self, context: Context, edit out: Outbox, is_included: fn(NodeName) -> Bool) {
+  grace_end = @custody.grace_end else return
+  Request { link, task, deadline, .. } = @custody.request
   stale_at = context.now + context.timing.heartbeat * 2
-  parent = if to == link.parent.node { none } else { caller }
-  out.send(to, :offer(Offer { orphan: @id, link, task, deadline, grace_end, stale_at, parent }))
+  for_each_recipient(@custody.request, context.catalog, (to, audience) => {
+    if not is_included(to) { return }
+    out.send(to, :offer(Offer { orphan: @id, link, task, deadline, grace_end, stale_at, audience }))
+  })
 }
 
 // The earliest deadline of the call and the children that it's waiting for.

@@ -1,7 +1,8 @@
 // What a node's rules ask of the world around them. The rules use no clock and no network: they are
 // given the time, and fill an outbox.
 import ./custody { Cause, Reply }
-import ./protocol { Acknowledgment, CallId, Link, NodeName, Offer, Outcome, Request, Task, Time }
+import ./offers { Offer }
+import ./protocol { Acknowledgment, CallId, Link, NodeName, Outcome, Request, Task, Time }
 
 pub type Message =
   | request(Request)

@@ -4,8 +4,9 @@ import ./context { Context, Timing }
 import ./custody { Custody, Reply, is_live, orphan_cause }
 import ./effects { Envelope, Message, Outbox }
 import ./job { Attempt, Job }
+import ./offers { Offer }
 import ./placement { Placement }
-import ./protocol { Acknowledgment, CallId, Link, NodeName, Offer, Request, Restarts, Task, Time }
+import ./protocol { Acknowledgment, CallId, Link, NodeName, Request, Restarts, Task, Time }
 import ./succession { is_from_replacement }
 import ./tombstones { Tombstones }
 import ./work { Catalog }
@@ -368,14 +369,14 @@ fn Node.on_reply(edit self, reply: Reply, now: Time, edit out: Outbox) {
 
 fn Node.on_offer(edit self, offer: Offer, edit out: Outbox) {
   // Only the parent's own node can tell that an orphan is unwanted.
-  claim if offer.parent is not none { out.messages == old out.messages }
+  claim if offer.audience is :replacement(_) { out.messages == old out.messages }
 
-  is_for_replacement = offer.parent is not none
-  if is_for_replacement or @restarts.has_killed(offer.link.parent) {
-    return @placement.add_offer(offer)
+  if offer.audience is :restarted_caller and not @restarts.has_killed(offer.link.parent) {
+    // The parent didn't die in a crash, so it either takes the orphan back or has no use for it.
+    return @release_if_unwanted(offer.link, offer.orphan.node, edit out)
   }
 
-  @release_if_unwanted(offer.link, offer.orphan.node, edit out)
+  @placement.add_offer(offer)
 }
 
 fn Node.release_if_unwanted(self, link: Link, host: NodeName, edit out: Outbox) {

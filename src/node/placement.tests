@@ -1,12 +1,12 @@
 import random
+import ./offers { Audience }
 import ./samples { call_id, first_request, task }
 import ./succession { Caller, Post }
 
 const hosts: Hosts = ["db1", "db2", "db3"]
 
-fn with_offer_from_db3() -> Placement {
-  var placement = Placement()
-  offer = Offer {
+fn offer_from_db3() -> Offer {
+  Offer {
     orphan: call_id("db3"),
     link: first_request().link,
     task: task("scan"),
@@ -14,9 +14,12 @@ fn with_offer_from_db3() -> Placement {
     grace_end: 400ms,
     stale_at: 50ms,
   }
+}
 
-  placement.add_offer(offer)
-  placement.add_offer(offer)  // Offers are repeated, in case one is lost.
+fn with_offer_from_db3() -> Placement {
+  var placement = Placement()
+  placement.add_offer(offer_from_db3())
+  placement.add_offer(offer_from_db3())  // Offers are repeated, in case one is lost.
   placement
 }
 
@@ -41,23 +44,14 @@ test "an offer is passed over for other arguments, an earlier deadline or a late
 
 test "a patient caller leaves the earlier deadline's offer for an urgent one" {
   var placement = with_offer_from_db3()
-  link = first_request().link
-  placement.add_offer(Offer {
-    orphan: call_id("db2"),
-    link,
-    task: task("scan"),
-    deadline: 2s,
-    grace_end: 400ms,
-    stale_at: 50ms,
-  })
-
+  placement.add_offer(Offer { ..offer_from_db3(), orphan: call_id("db2"), deadline: 2s })
   expect placement.choose(task("scan"), 2s, hosts, Restarts(), 0ms) == "db2"
   expect placement.choose(task("scan"), 1s, hosts, Restarts(), 0ms) == "db3"
 }
 
 test "an offer is put off from the moment that it's stale, but still beats a turn" {
   var placement = with_offer_from_db3()
-  offer = copy placement.offers[task("scan")][call_id("db3")]
+  offer = offer_from_db3()
   placement.add_offer(Offer { ..offer, orphan: call_id("db2"), deadline: 900ms, stale_at: 60ms })
   (now, expected) = each((49ms, "db3 db2 db1"), (50ms, "db2 db3 db1"), (60ms, "db3 db2 db1"))
   expect placement.next_hosts(3, now) == expected
@@ -65,7 +59,7 @@ test "an offer is put off from the moment that it's stale, but still beats a tur
 
 test "an offer that's repeated after it was taken still beats a turn" {
   var placement = with_offer_from_db3()
-  offer = copy placement.offers[task("scan")][call_id("db3")]
+  offer = offer_from_db3()
   expect placement.choose(task("scan"), 1s, hosts, Restarts(), 0ms) == "db3"
 
   // Its node may have had another orphan to give, whose own offer was lost.
@@ -76,7 +70,7 @@ test "an offer that's repeated after it was taken still beats a turn" {
 
 test "a stale offer comes before a fresh one from an orphan that has already drawn a call" {
   var placement = with_offer_from_db3()
-  offer = copy placement.offers[task("scan")][call_id("db3")]
+  offer = offer_from_db3()
   expect placement.next_hosts(1, 0ms) == "db3"
 
   placement.add_offer(Offer { ..offer, stale_at: 200ms })
@@ -121,12 +115,13 @@ test "a restarted caller goes by an orphan's last offer, in whatever order they 
   seed: Int,
 ) {
   var rng = random.new(seed), sent = List<Offer>()
-  var last = copy with_offer_from_db3().offers[task("scan")][call_id("db3")]
+  var last = offer_from_db3()
   rival = Offer { ..last, orphan: call_id("db2"), deadline: 900ms, grace_end: 1s, stale_at: 1s }
   post = Post { link: last.link, failovers: 0 }
   parent = Frozen.of(Caller { work: "page", post, predecessors: Predecessors() })
   for _ in 0..rng.between(1, 3) {
-    sent.push(Offer { ..last, parent: if rng.chance(0.3) { parent } else { none } })
+    audience: Audience = if rng.chance(0.3) { :replacement(parent) } else { :restarted_caller }
+    sent.push(Offer { ..last, audience })
     last.stale_at += 10ms * rng.below(2)
     last.grace_end += 10ms * rng.below(2)
     last.deadline += 10ms * rng.below(2)

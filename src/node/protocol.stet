@@ -44,18 +44,6 @@ pub data Acknowledgment { call: CallId, link: Link, has_changed_parent: Bool }
 // A call times out when one of its children misses its deadline, unless that child is tried.
 pub type Outcome = value(u32) | timed_out
 
-// Tells the node of an orphan's last parent that the orphan can be adopted. With failover on, it
-// also goes to the other hosts of the parent's work, where it's only for the parent's replacement.
-pub data Offer {
-  orphan: CallId,
-  link: Link,
-  task: Task,
-  deadline: Time,
-  grace_end: Time,
-  stale_at: Time,  // If it isn't repeated by then, the orphan has probably been adopted.
-  parent: Frozen<Caller>? = none,  // Only an offer to one of those other hosts has this.
-}
-
 // The highest restart number that a node has heard from each node.
 pub type Restarts { latest: Map<NodeName, Int> }
 
