@@ -14,5 +14,16 @@ pub fn Timing.failover_refusal(self, failover: Duration) -> Text? {
   "the failover time ({failover}) has to be above the heartbeat ({@heartbeat})"
 }
 
-// What a node knows while it handles one message or alarm.
+// What a node knows, apart from its own calls and jobs.
+pub data Knowledge {
+  timing: Timing,
+  catalog: Frozen<Catalog>,  // All nodes share it, since it may name every one of them.
+  restarts: Restarts = Restarts(),
+}
+
+// That knowledge and the time, as they're lent to a call or a job for one message or alarm.
 pub data Context { now: Time, timing: Timing, catalog: read Catalog, restarts: read Restarts }
+
+pub fn Knowledge.at(self, now: Time) -> Context {
+  Context { now, timing: @timing, catalog: @catalog.value, restarts: @restarts }
+}

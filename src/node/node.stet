@@ -1,12 +1,12 @@
 // A server. It passes each message and alarm to the call or job that it's for.
 import ./call { Call }
-import ./context { Context, Timing }
+import ./context { Knowledge, Timing }
 import ./custody { Custody, Reply, is_live, orphan_cause }
 import ./effects { Envelope, Message, Outbox }
 import ./job { Attempt, Job }
 import ./offers { Offer }
 import ./placement { Placement }
-import ./protocol { Acknowledgment, CallId, Link, NodeName, Request, Restarts, Task, Time }
+import ./protocol { Acknowledgment, CallId, Link, NodeName, Request, Task, Time }
 import ./succession { is_from_replacement }
 import ./tombstones { Tombstones }
 import ./work { Catalog }
@@ -23,11 +23,9 @@ pub type Saved {
 pub type Node {
   name: NodeName,
   pub readonly restart: Int = 0,
-  timing: Timing,
-  catalog: Frozen<Catalog>,  // All nodes share it, since it may name every one of them.
-  ready_at: Time = 0s,       // It starts no work before then.
+  known: Knowledge,
+  ready_at: Time = 0s,  // It starts no work before then.
   last_serial: Int = 0,
-  restarts: Restarts = Restarts(),
   placement: Placement = Placement(),
   released: Tombstones = Tombstones(),
   attempts: Map<CallId, Attempt> = Map(),
@@ -56,13 +54,14 @@ pub type Node {
 pub fn Node.new(take name: NodeName, timing: Timing, take catalog: Frozen<Catalog>) -> Node {
   claim result.has_every_alarm()
 
-  Node { name, timing, catalog }
+  Node { name, known: Knowledge { timing, catalog } }
 }
 
 pub fn Node.crash(self, edit out: Outbox) -> Saved {
   for id, _ in @calls { out.record(id, :ended(:crashed)) }
   jobs = @attempts.map((_, attempt) => attempt.job).sorted_by(job => job.number)
-  Saved { name: @name, restart: @restart, timing: @timing, catalog: @catalog, jobs }
+  Knowledge { timing, catalog, .. } = @known
+  Saved { name: @name, restart: @restart, timing, catalog, jobs }
 }
 
 // The node announces its restart, and then listens for one heartbeat, so that offers can arrive
@@ -74,12 +73,11 @@ pub fn Node.recover(saved: Saved, nodes: [NodeName], now: Time, edit out: Outbox
   var node = Node {
     name,
     restart: saved.restart + 1,
-    timing,
-    catalog,
+    known: Knowledge { timing, catalog },
     ready_at: now + timing.heartbeat,
   }
 
-  _ = node.restarts.learn(name, node.restart)
+  _ = node.known.restarts.learn(name, node.restart)
   for peer in nodes {
     if peer != name { out.send(peer, :restarted) }
   }
@@ -107,12 +105,12 @@ pub fn Node.receive(edit self, envelope: Envelope, now: Time, edit out: Outbox) 
 
   // What's sent on news of a restart is judged by `repeat_offers` and `find_orphans`, before the
   // message is handled.
-  claim if envelope.restart <= (old @restarts).number(envelope.sender) {
+  claim if envelope.restart <= (old @known.restarts).number(envelope.sender) {
     out.has_only_added(old out, (to, message) => @may_send(to, message, now))
   }
 
-  if @timing.failover is not none { @placement.hear_from(envelope.sender, now) }
-  if @restarts.learn(envelope.sender, envelope.restart) {
+  if @known.timing.failover is not none { @placement.hear_from(envelope.sender, now) }
+  if @known.restarts.learn(envelope.sender, envelope.restart) {
     if envelope.message is :restarted { @repeat_offers(envelope.sender, now, edit out) }
     @find_orphans(now, edit out)
   }
@@ -152,7 +150,7 @@ pub fn Node.wake(edit self, id: CallId, now: Time, edit out: Outbox) {
   claim @has_asked_for_alarms(old self, out) and out.has_alarms_of(old out)
   claim if @calls.has(id) { @alarms.get(id) is some(alarm) and now < alarm }
 
-  context = Context { now, timing: @timing, catalog: @catalog.value, restarts: @restarts }
+  context = @known.at(now)
   next_alarm = if edit @calls.get(id) is some(call) {
     call.advance(context, edit @placement, edit out)
   } else if edit @attempts.get(id) is some(attempt) {
@@ -186,8 +184,7 @@ fn Node.repeat_offers(self, restarted: NodeName, now: Time, edit out: Outbox) {
   claim out.alarms == old out.alarms
   claim out.has_only_added(old out, (to, message) => @may_send(to, message, now))
 
-  context = Context { now, timing: @timing, catalog: @catalog.value, restarts: @restarts }
-  for _, call in @calls { call.repeat_offer(restarted, context, edit out) }
+  for _, call in @calls { call.repeat_offer(restarted, @known.at(now), edit out) }
 }
 
 // Each call checks its own ancestry, so a deep descendant needn't wait to hear from its parent.
@@ -198,7 +195,7 @@ fn Node.find_orphans(edit self, now: Time, edit out: Outbox) {
 
   // No call is missed.
   claim every _, call in @calls {
-    call.custody.is_orphan() or orphan_cause(call.custody.request, @restarts, now) is none
+    call.custody.is_orphan() or orphan_cause(call.custody.request, @known.restarts, now) is none
   }
 
   ids = @calls.keys()
@@ -206,7 +203,7 @@ fn Node.find_orphans(edit self, now: Time, edit out: Outbox) {
     invariant every other, call in @calls {
       ids[done..].has(other)
         or call.custody.is_orphan()
-        or orphan_cause(call.custody.request, @restarts, now) is none
+        or orphan_cause(call.custody.request, @known.restarts, now) is none
     }
 
     invariant out.has_only_added(
@@ -227,7 +224,7 @@ fn Node.list_adoptable(edit self) {
   @adoptable.clear()
   for id, call in @calls {
     Request { link, task, .. } = call.custody.request
-    if @restarts.has_killed(link.parent) {
+    if @known.restarts.has_killed(link.parent) {
       @adoptable.get_or_insert((link.parent.node, task), []).push(id)
     }
   }
@@ -240,14 +237,14 @@ fn Node.list_adoptable(edit self) {
 // The latest deadline that fits is taken, which leaves the others for more urgent callers.
 fn Node.take_orphan(edit self, request: Request, now: Time) -> CallId? {
   claim if result is some(id) {
-    @calls.get(id) is some(call) and call.custody.can_adopt(request, @restarts, now)
+    @calls.get(id) is some(call) and call.custody.can_adopt(request, @known.restarts, now)
   }
 
   edit orphans = @adoptable.get((request.link.parent.node, request.task)) else return none
   while orphans.last() is some(last) and not @calls.has(last) { orphans.pop() }
 
   index = try orphans.find_last_where(id => {
-    @calls.get(id) is some(call) and call.custody.can_adopt(request, @restarts, now)
+    @calls.get(id) is some(call) and call.custody.can_adopt(request, @known.restarts, now)
   })
 
   orphans.remove(index)
@@ -256,15 +253,15 @@ fn Node.take_orphan(edit self, request: Request, now: Time) -> CallId? {
 // Finds an orphan of a call that the request's sender replaces, with the latest deadline that fits.
 fn Node.inherited_orphan(self, request: Request, now: Time) -> CallId? {
   claim if result is some(id) {
-    @calls.get(id) is some(call) and call.custody.can_adopt(request, @restarts, now)
+    @calls.get(id) is some(call) and call.custody.can_adopt(request, @known.restarts, now)
   }
 
   caller = try request.caller
   if caller.predecessors.is_empty() { return none }
   orphans = (try @by_task.get(request.task)).filter_map(id => {
     custody = @calls[id].custody
-    fits =
-      custody.can_adopt(request, @restarts, now) and is_from_replacement(request, custody.request)
+    fits = custody.can_adopt(request, @known.restarts, now)
+      and is_from_replacement(request, custody.request)
     if fits { id } else { none }
   })
 
@@ -279,7 +276,7 @@ fn Node.on_request(edit self, request: Request, now: Time, edit out: Outbox) {
   claim every id, call in old @calls {
     @calls.get(id) == call
       or call.custody.request.link == request.link
-      or call.custody.can_adopt(request, @restarts, now)
+      or call.custody.can_adopt(request, @known.restarts, now)
   }
 
   claim every id, call in @calls {
@@ -289,13 +286,13 @@ fn Node.on_request(edit self, request: Request, now: Time, edit out: Outbox) {
   // A live request isn't ignored. If it has no call yet, it gets one, which has just what it asked.
   claim if now >= @ready_at
       and not @released.has(request.link)
-      and is_live(request, @restarts, now)
+      and is_live(request, @known.restarts, now)
       and not (old @by_link).has(request.link) {
     @by_link.get(request.link) is some(id) and @request_of(id) == request
   }
 
   if now < @ready_at { return }  // The caller will repeat it.
-  if @released.has(request.link) or not is_live(request, @restarts, now) { return }
+  if @released.has(request.link) or not is_live(request, @known.restarts, now) { return }
 
   id = @by_link.get(request.link)
     else @inherited_orphan(request, now)
@@ -310,7 +307,7 @@ fn Node.start_call(edit self, request: Request, now: Time, edit out: Outbox) {
   id = @new_id()
   @calls[id] = Call.start(id, request, now, edit out)
   @by_link[request.link] = id
-  if @timing.failover is not none { @by_task.get_or_insert(request.task, Set()).add(id) }
+  if @known.timing.failover is not none { @by_task.get_or_insert(request.task, Set()).add(id) }
   @acknowledge(id, edit out)
   @wake(id, now, edit out)
 }
@@ -319,7 +316,7 @@ fn Node.pass_request(edit self, id: CallId, request: Request, now: Time, edit ou
   proved require @by_link.get(request.link) == id
     or (not @by_link.has(request.link)
       and @calls.get(id) is some(orphan)
-      and orphan.custody.can_adopt(request, @restarts, now))
+      and orphan.custody.can_adopt(request, @known.restarts, now))
 
   edit call = @calls[id]
   if call.custody.request.link != request.link {
@@ -327,13 +324,12 @@ fn Node.pass_request(edit self, id: CallId, request: Request, now: Time, edit ou
     @by_link[request.link] = id
   }
 
-  context = Context { now, timing: @timing, catalog: @catalog.value, restarts: @restarts }
-  if call.on_request(request, context, edit out) { @acknowledge(id, edit out) }
+  if call.on_request(request, @known.at(now), edit out) { @acknowledge(id, edit out) }
   @wake(id, now, edit out)
 }
 
 fn Node.acknowledge(self, call: CallId, edit out: Outbox) {
-  if @timing.failover is none { return }
+  if @known.timing.failover is none { return }
   Custody { request, has_changed_parent, .. } = @calls[call].custody
   link = request.link
   out.send(link.parent.node, :acknowledgment(Acknowledgment { call, link, has_changed_parent }))
@@ -359,7 +355,7 @@ fn Node.on_reply(edit self, reply: Reply, now: Time, edit out: Outbox) {
   parent = reply.link.parent
 
   // The sender missed the announcement. Its call isn't released, since it may yet be adopted.
-  if @restarts.has_killed(parent) { return out.send(reply.call.node, :restarted) }
+  if @known.restarts.has_killed(parent) { return out.send(reply.call.node, :restarted) }
 
   if edit @calls.get(parent) is some(call) { call.on_reply(reply, now, edit out) }
   if edit @attempts.get(parent) is some(attempt) { attempt.on_reply(reply, now, edit out) }
@@ -371,7 +367,7 @@ fn Node.on_offer(edit self, offer: Offer, edit out: Outbox) {
   // Only the parent's own node can tell that an orphan is unwanted.
   claim if offer.audience is :replacement(_) { out.messages == old out.messages }
 
-  if offer.audience is :restarted_caller and not @restarts.has_killed(offer.link.parent) {
+  if offer.audience is :restarted_caller and not @known.restarts.has_killed(offer.link.parent) {
     // The parent didn't die in a crash, so it either takes the orphan back or has no use for it.
     return @release_if_unwanted(offer.link, offer.orphan.node, edit out)
   }
@@ -391,7 +387,7 @@ fn Node.on_release(edit self, link: Link, now: Time, edit out: Outbox) {
     @calls.get(id) == if call.custody.request.link == link { none } else { call }
   }
 
-  @released.add(link, now, @timing.lease)
+  @released.add(link, now, @known.timing.lease)
   id = @by_link.get(link) else return
   @calls[id].on_release(edit out)
   @forget(id)
@@ -430,10 +426,10 @@ spec fn author(message: Message) -> CallId? {
 // Whether the message's author is running here, and may send it.
 spec fn Node.may_send(self, to: NodeName, message: Message, now: Time) -> Bool {
   if message is :acknowledgment(acknowledgment) {
-    return @timing.failover is not none and to == acknowledgment.link.parent.node
+    return @known.timing.failover is not none and to == acknowledgment.link.parent.node
   }
 
   id = author(message) else return true
   (@calls.get(id) is some(call) and call.may_send(to, message))
-    or (@attempts.get(id) is some(attempt) and attempt.may_send(message, now, @timing))
+    or (@attempts.get(id) is some(attempt) and attempt.may_send(message, now, @known.timing))
 }
