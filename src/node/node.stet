@@ -5,9 +5,9 @@ import ./custody { Custody, Reply, is_live, orphan_cause }
 import ./effects { Envelope, Message, Outbox }
 import ./job { Attempt, Job }
 import ./offers { Offer }
+import ./orphan_finder { OrphanFinder }
 import ./placement { Placement }
-import ./protocol { Acknowledgment, CallId, Link, NodeName, Request, Task, Time }
-import ./succession { is_from_replacement }
+import ./protocol { Acknowledgment, CallId, Link, NodeName, Request, Time }
 import ./tombstones { Tombstones }
 import ./work { Catalog }
 
@@ -31,11 +31,7 @@ pub type Node {
   attempts: Map<CallId, Attempt> = Map(),
   calls: Map<CallId, Call> = Map(),
   by_link: Map<Link, CallId> = Map(),
-  // The orphans of each restarted caller, by task, in order of deadline and then of starting. Some
-  // may have ended.
-  adoptable: Map<(NodeName, Task), List<CallId>> = Map(),
-  // With failover on, the running calls. A replacement's request looks among them for an orphan.
-  by_task: Map<Task, Set<CallId>> = Map(),
+  finder: OrphanFinder = OrphanFinder(),
   alarms: Map<CallId, Time> = Map(),
 }
   // Links and calls pair off, so only its current parent can reach a call.
@@ -103,7 +99,7 @@ pub fn Node.receive(edit self, envelope: Envelope, now: Time, edit out: Outbox) 
 
   claim @has_asked_for_alarms(old self, out) and out.has_alarms_of(old out)
 
-  // What's sent on news of a restart is judged by `repeat_offers` and `find_orphans`, before the
+  // What's sent on news of a restart is judged by `repeat_offers` and `review_calls`, before the
   // message is handled.
   claim if envelope.restart <= (old @known.restarts).number(envelope.sender) {
     out.has_only_added(old out, (to, message) => @may_send(to, message, now))
@@ -112,7 +108,8 @@ pub fn Node.receive(edit self, envelope: Envelope, now: Time, edit out: Outbox) 
   if @known.timing.failover is not none { @placement.hear_from(envelope.sender, now) }
   if @known.restarts.learn(envelope.sender, envelope.restart) {
     if envelope.message is :restarted { @repeat_offers(envelope.sender, now, edit out) }
-    @find_orphans(now, edit out)
+    @review_calls(now, edit out)
+    @finder.note_restart(@calls, @known.restarts)
   }
 
   match envelope.message {
@@ -166,7 +163,7 @@ pub fn Node.wake(edit self, id: CallId, now: Time, edit out: Outbox) {
 fn Node.forget(edit self, id: CallId) {
   if @calls.swap_remove(id) is some(call) {
     @by_link.swap_remove(call.custody.request.link)
-    if edit @by_task.get(call.custody.request.task) is some(ids) { ids.swap_remove(id) }
+    @finder.remove(id, call.custody.request.task)
   }
 
   @attempts.swap_remove(id)
@@ -188,7 +185,7 @@ fn Node.repeat_offers(self, restarted: NodeName, now: Time, edit out: Outbox) {
 }
 
 // Each call checks its own ancestry, so a deep descendant needn't wait to hear from its parent.
-fn Node.find_orphans(edit self, now: Time, edit out: Outbox) {
+fn Node.review_calls(edit self, now: Time, edit out: Outbox) {
   claim every id, call in @calls { call.custody.request == (old self).request_of(id) }
   claim @has_asked_for_alarms(old self, out) and out.has_alarms_of(old out)
   claim out.has_only_added(old out, (to, message) => @may_send(to, message, now))
@@ -214,58 +211,6 @@ fn Node.find_orphans(edit self, now: Time, edit out: Outbox) {
 
     @wake(id, now, edit out)
   }
-
-  @list_adoptable()
-}
-
-fn Node.list_adoptable(edit self) {
-  claim identical(self, Node { ..old self, adoptable: @adoptable })
-
-  @adoptable.clear()
-  for id, call in @calls {
-    Request { link, task, .. } = call.custody.request
-    if @known.restarts.has_killed(link.parent) {
-      @adoptable.get_or_insert((link.parent.node, task), []).push(id)
-    }
-  }
-
-  for key in @adoptable.keys() {
-    @adoptable[key].sort_by(id => (@calls[id].custody.request.deadline, id.serial))
-  }
-}
-
-// The latest deadline that fits is taken, which leaves the others for more urgent callers.
-fn Node.take_orphan(edit self, request: Request, now: Time) -> CallId? {
-  claim if result is some(id) {
-    @calls.get(id) is some(call) and call.custody.can_adopt(request, @known.restarts, now)
-  }
-
-  edit orphans = @adoptable.get((request.link.parent.node, request.task)) else return none
-  while orphans.last() is some(last) and not @calls.has(last) { orphans.pop() }
-
-  index = try orphans.find_last_where(id => {
-    @calls.get(id) is some(call) and call.custody.can_adopt(request, @known.restarts, now)
-  })
-
-  orphans.remove(index)
-}
-
-// Finds an orphan of a call that the request's sender replaces, with the latest deadline that fits.
-fn Node.inherited_orphan(self, request: Request, now: Time) -> CallId? {
-  claim if result is some(id) {
-    @calls.get(id) is some(call) and call.custody.can_adopt(request, @known.restarts, now)
-  }
-
-  caller = try request.caller
-  if caller.predecessors.is_empty() { return none }
-  orphans = (try @by_task.get(request.task)).filter_map(id => {
-    custody = @calls[id].custody
-    fits = custody.can_adopt(request, @known.restarts, now)
-      and is_from_replacement(request, custody.request)
-    if fits { id } else { none }
-  })
-
-  orphans.max_by(id => @calls[id].custody.request.deadline)
 }
 
 fn Node.on_request(edit self, request: Request, now: Time, edit out: Outbox) {
@@ -295,8 +240,7 @@ fn Node.on_request(edit self, request: Request, now: Time, edit out: Outbox) {
   if @released.has(request.link) or not is_live(request, @known.restarts, now) { return }
 
   id = @by_link.get(request.link)
-    else @inherited_orphan(request, now)
-    else @take_orphan(request, now)
+    else @finder.take_for(request, @calls, @known.at(now))
     else return @start_call(request, now, edit out)
   @pass_request(id, request, now, edit out)
 }
@@ -307,7 +251,7 @@ fn Node.start_call(edit self, request: Request, now: Time, edit out: Outbox) {
   id = @new_id()
   @calls[id] = Call.start(id, request, now, edit out)
   @by_link[request.link] = id
-  if @known.timing.failover is not none { @by_task.get_or_insert(request.task, Set()).add(id) }
+  if @known.timing.failover is not none { @finder.add(id, request.task) }
   @acknowledge(id, edit out)
   @wake(id, now, edit out)
 }
