@@ -108,9 +108,8 @@ fn remove_best(edit by_task: OffersByTask, need: Need, now: Time) -> CallId? {
   offers.retain((_, offer) => now < min(offer.grace_end, offer.deadline))
   var best: read Offer? = none
   for _, offer in offers {
-    if offer.fits(need) and (best is not some(other) or offer.is_better_than(other, now)) {
-      best = offer
-    }
+    is_better = best is not some(other) or offer.is_better_than(other, now)
+    if is_better and offer.fits(need) { best = offer }
   }
 
   chosen = copy (try best).orphan
