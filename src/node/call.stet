@@ -1,4 +1,7 @@
 // One running call: it works through its steps, and keeps in touch with its parent and children.
+// This file has its life from start to end, and `advance` is where the parts meet.
+part call/steps, call/children, call/failover, call/heartbeat
+
 import ./child { Child, child_deadline, patience_for }
 import ./context { Context }
 import ./custody { Custody, Reply, orphan_cause }
@@ -51,10 +54,6 @@ pub fn Call.start(take id: CallId, request: Request, now: Time, edit out: Outbox
 
 fn Call.deadline(self) -> Time { @custody.request.deadline }
 
-pub fn Call.is_waiting_for(self, slot: Int) -> Bool {
-  @outcome is none and @children[slot].is_pending()
-}
-
 // Renews the lease, or has the request's sender adopt the call, if custody allows. Returns whether
 // it did either.
 pub fn Call.on_request(edit self, request: Request, context: Context, edit out: Outbox) -> Bool {
@@ -96,45 +95,6 @@ pub fn Call.on_request(edit self, request: Request, context: Context, edit out: 
   }
 
   true
-}
-
-pub fn Call.on_acknowledgment(edit self, acknowledgment: Acknowledgment, now: Time) {
-  @children[acknowledgment.link.slot].on_acknowledgment(acknowledgment, now)
-}
-
-// An orphan collects nothing. Its children are orphans too, even if they haven't heard yet.
-pub fn Call.on_reply(edit self, reply: Reply, now: Time, edit out: Outbox) {
-  claim out.has_only_added(old out, (_, message) => @is_own_release(message))
-  claim if @custody.is_orphan() { self == old self }
-  claim if @outcome != old @outcome { @has_released_unanswered(out) }
-
-  // Whatever a tried child says, the call doesn't fail, and releases nobody.
-  claim if (old @children).get(reply.link.slot) is some(child) and child.is_tried {
-    @outcome == old @outcome and out.messages == old out.messages
-  }
-
-  // It uses one result for each child, and only from the host that it's asking.
-  claim self == old self
-    or ((old @children).get(reply.link.slot) is some(child)
-      and child.is_pending()
-      and old @outcome is none
-      and reply.call.node == child.host
-      and not child.is_overdue(now))
-  claim every other, child in old @children {
-    other == reply.link.slot or @children.get(other) == child
-  }
-
-  slot = reply.link.slot
-  if @custody.is_orphan() or not @is_waiting_for(slot) { return }
-  if now >= @children[slot].deadline(@deadline()) { return }
-  if not @children[slot].is_asking(reply.call.node, now) { return }
-
-  out.record(reply.call, :collected(@id))
-  match reply.outcome {
-    :value(value) => @children[slot].collect(value)
-    :timed_out if @children[slot].is_tried => @children[slot].go_without(@id, edit out)
-    :timed_out => @finish(:timed_out, now, edit out)
-  }
 }
 
 // Does all that's due. Returns when to call it again, or none if the call has ended.
@@ -246,261 +206,6 @@ fn Call.ending(self, now: Time) -> Ending? {
   if now >= @deadline() { return :expired }
   grace_end = try @custody.grace_end
   if now >= grace_end { :unadopted } else if @outcome == :timed_out { :hopeless } else { none }
-}
-
-// Whether the call isn't waiting for any child that's already late.
-spec fn Call.is_on_time(self, now: Time) -> Bool {
-  @outcome is not none
-    or every child in @children { not child.is_pending() or now < child.deadline(@deadline()) }
-}
-
-// An orphan goes on computing, in the hope of adoption, but starts no new calls.
-fn Call.run_steps(edit self, context: Context, edit placement: Placement, edit out: Outbox) {
-  proved require @outcome is none and context.now < @deadline()
-  claim @is_on_time(context.now)
-  claim if @outcome is not none { @has_released_unanswered(out) }
-  claim if @outcome == :timed_out {
-    @needs_late_child(context.now)
-  } else {
-    out.messages == old out.messages
-  }
-
-  claim every slot, child in old @children {
-    @children.get(slot) == child or child.is_late(@deadline(), context.now)
-  }
-
-  claim out.has_only_added(old out, (_, message) => @is_own_release(message))
-
-  now = context.now
-  if now >= @first_deadline() {
-    if @needs_late_child(now) { return @finish(:timed_out, now, edit out) }
-    @drop_late_children(now, edit out)
-  }
-
-  steps = context.catalog[@custody.request.task.work].steps
-  while now >= @busy_until {
-    step = steps.get(@next_step) else return @finish_if_complete(now, edit out)
-    match step {
-      :compute(duration) => {
-        @busy_until = now + duration
-        out.record(@id, :computing(duration))
-      }
-      :call(invocation)
-        if invocation.is_tried and invocation.timeout is some(time) and time <= 0s =>
-          out.record(@id, :went_on_without(invocation.task(@custody.request.task, now)))
-      :call(_) if @custody.is_orphan() => return
-      :call(invocation) => {
-        deadline = @start_child(invocation, context, edit placement)
-        if now >= deadline { return @finish(:timed_out, now, edit out) }
-      }
-      :wait => if @children.any(child => child.is_pending()) { return }
-    }
-
-    @next_step += 1
-  }
-}
-
-fn Call.needs_late_child(self, now: Time) -> Bool {
-  claim result == any child in @children {
-    not child.is_tried and child.value() is none and now >= child.deadline(@deadline())
-  }
-
-  @children.any(child => not child.is_tried and child.is_late(@deadline(), now))
-}
-
-// They need no release, since a call stops by itself at its deadline.
-fn Call.drop_late_children(edit self, now: Time, edit out: Outbox) {
-  deadline = @deadline()
-  for edit child in @children {
-    if child.is_tried and child.is_late(deadline, now) { child.go_without(@id, edit out) }
-  }
-}
-
-// Returns the child's deadline, which has already come if its timeout is zero.
-fn Call.start_child(
-  edit self,
-  invocation: Invocation,
-  context: Context,
-  edit placement: Placement,
-) -> Time {
-  now = context.now
-  task = invocation.task(@custody.request.task, now)
-  cutoff = invocation.timeout.map(timeout => now + timeout)
-  hosts = context.catalog[task.work].hosts
-  deadline = child_deadline(@deadline(), cutoff)
-  host = placement.choose(task, deadline, hosts, context.restarts, now, @custody.predecessors)
-  patience = patience_for(task, context)
-  @children.push(Child(@children.size, host, task, cutoff, patience, invocation.is_tried))
-  @next_heartbeat = now
-  deadline
-}
-
-fn Call.may_fail_over(self) -> Bool { @outcome is none and not @custody.is_orphan() }
-
-fn Call.fail_over_where_due(
-  edit self,
-  context: Context,
-  edit placement: Placement,
-  edit out: Outbox,
-) {
-  proved require context.now < @deadline()  // So there is a later time to give up at.
-  claim every child in @children { not (child.is_pending() and child.is_overdue(context.now)) }
-  claim every slot, child in old @children {
-    @children.get(slot) == child or (child.is_pending() and child.is_overdue(context.now))
-  }
-
-  for edit child in @children {
-    if child.is_pending() and child.is_overdue(context.now) {
-      child.fail_over(@id, context, edit placement, edit out)
-      @next_heartbeat = context.now
-    }
-  }
-}
-
-fn Call.finish_if_complete(edit self, now: Time, edit out: Outbox) {
-  if @children.any(child => child.is_pending()) { return }
-
-  // A crash can decide whether a tried child answers, and a crash mustn't change a result.
-  needed = @children.filter_map(child => if child.is_tried { none } else { child.value() })
-  @finish(:value(result_of(@custody.request.task, needed)), now, edit out)
-}
-
-fn Call.finish(edit self, outcome: Outcome, now: Time, edit out: Outbox) {
-  @release_children(edit out)
-  @outcome = outcome
-  @next_heartbeat = now
-  out.record(@id, :finished(outcome))
-}
-
-spec fn Call.is_own_release(self, message: Message) -> Bool {
-  message is :release(link) and link.parent == @id
-}
-
-spec fn Call.has_released_children(self, out: Outbox) -> Bool {
-  every slot, child in @children {
-    not @is_waiting_for(slot)
-      or out.messages.has((child.host, :release(Link { parent: @id, slot })))
-  }
-}
-
-spec fn Call.has_released_unanswered(self, out: Outbox) -> Bool {
-  every slot, child in @children {
-    not child.is_pending() or out.messages.has((child.host, :release(Link { parent: @id, slot })))
-  }
-}
-
-fn Call.release_children(self, edit out: Outbox) {
-  claim out.has_only_added(old out, (_, message) => @is_own_release(message))
-  claim @has_released_children(out)
-  claim if not @children.any(child => child.is_pending()) { out.messages == old out.messages }
-
-  for slot, child in @children {
-    if @is_waiting_for(slot) { out.send(child.host, :release(Link { parent: @id, slot })) }
-  }
-}
-
-// All that a call may ever send.
-pub spec fn Call.may_send(self, to: NodeName, message: Message) -> Bool {
-  own = @custody.request
-  match message {
-    :request(request) => not @custody.is_orphan()
-      and request.link.parent == @id
-      and request.ancestors == own.ancestors + [own.link.parent]
-      and request.deadline <= own.deadline
-      and request.lease_end <= own.lease_end
-    :reply(reply) => not @custody.is_orphan()
-      and to == own.link.parent.node
-      and reply.link == own.link
-      and reply.call == @id
-      and reply.outcome == @outcome
-    :offer(offer) => @custody.is_orphan()
-      and match offer.audience {
-        :restarted_caller => to == own.link.parent.node
-        :replacement(parent) => to != own.link.parent.node and own.caller == parent
-      }
-      and offer.orphan == @id
-      and offer.task == own.task
-    :release(_) => @is_own_release(message)
-    :acknowledgment(_) | :restarted => false
-  }
-}
-
-// Any message may be lost, so the call repeats whichever suits its state until that changes.
-fn Call.send_heartbeat(edit self, context: Context, edit out: Outbox) {
-  claim out.has_only_added(old out, (to, message) => @may_send(to, message))
-  claim if @custody.is_orphan() and @custody.request.caller is not none {
-    out.messages.size > old out.messages.size
-  } else if @custody.is_orphan() or @outcome is not none {
-    out.messages.size == old out.messages.size + 1
-  }
-
-  link = @custody.request.link
-  if @custody.is_orphan() {
-    @send_offers(context, edit out, _ => true)
-  } else if @outcome is some(outcome) {
-    reply = @custody.publish(@id, outcome, context.restarts, context.now)
-      else panic("a call that has just passed its review may publish")
-    out.send(link.parent.node, :reply(reply))
-    out.record(@id, :published(link.parent))
-  } else {
-    parent = @custody.as_parent(@id, context.timing.failover is not none)
-    for edit child in @children {
-      if not child.is_pending() { continue }
-      request = child.next_request(parent)
-      out.send(child.host, :request(request))
-    }
-  }
-}
-
-// Makes an extra offer to one node, if the call is an orphan that offers itself there.
-pub fn Call.repeat_offer(self, node: NodeName, context: Context, edit out: Outbox) {
-  claim out.has_only_added(old out, (to, message) => @may_send(to, message))
-
-  @send_offers(context, edit out, recipient => recipient == node)
-}
-
-fn Call.send_offers(self, context: Context, edit out: Outbox, is_included: fn(NodeName) -> Bool) {
-  grace_end = @custody.grace_end else return
-  Request { link, task, deadline, .. } = @custody.request
-  stale_at = context.now + context.timing.heartbeat * 2
-  for_each_recipient(@custody.request, context.catalog, (to, audience) => {
-    if not is_included(to) { return }
-    out.send(to, :offer(Offer { orphan: @id, link, task, deadline, grace_end, stale_at, audience }))
-  })
-}
-
-// The earliest deadline of the call and the children that it's waiting for.
-fn Call.first_deadline(self) -> Time {
-  claim result <= @deadline()
-  claim every now: Time { (now < result) == (now < @deadline() and @is_on_time(now)) }
-
-  var first = @deadline()
-  for slot, child in @children {
-    if @is_waiting_for(slot) { first = min(first, child.deadline(@deadline())) }
-  }
-
-  first
-}
-
-// When it's next due to give up on a host, or `limit` if that's sooner.
-fn Call.first_failover(self, limit: Time) -> Time {
-  claim result <= limit
-  claim every child in @children {
-    not child.is_pending() or child.give_up_time() is not some(time) or result <= time
-  }
-
-  claim every now: Time {
-    (now < result)
-      == (now < limit
-        and every child in @children { not (child.is_pending() and child.is_overdue(now)) })
-  }
-
-  var first = limit
-  for child in @children {
-    if child.is_pending() and child.give_up_time() is some(time) { first = min(first, time) }
-  }
-
-  first
 }
 
 fn Call.next_alarm(self, now: Time) -> Time {
