@@ -107,12 +107,12 @@ pub fn Call.advance(
   spec grace = context.timing.grace
   claim out.has_only_added(old out, (to, message) => @may_send(to, message))
   claim if result is none {
-    @has_released_children(out)
+    (@outcome is not none or @has_released_pending_children(out))
       and out.has_only_added(old out, (_, message) => @is_own_release(message))
   }
 
   // A call that fails waits for nothing more, so it has to release its children in that step.
-  claim if @outcome != old @outcome { @has_released_unanswered(out) }
+  claim if @outcome != old @outcome { @has_released_pending_children(out) }
 
   // It fails only for a late child that isn't tried, and cancels nothing unless it fails or ends.
   claim if @outcome == :timed_out and old @outcome is none { @needs_late_child(context.now) }
@@ -122,7 +122,7 @@ pub fn Call.advance(
 
   // It goes on without a child at that child's deadline, and no sooner, and is woken in time to.
   claim every slot, child in old @children {
-    @children.get(slot)?.state == child.state or child.is_late(@deadline(), context.now)
+    @children.get(slot)?.state == child.state or child.has_missed_deadline(@deadline(), context.now)
   }
 
   claim if result is some(alarm) and @outcome is none {
@@ -149,7 +149,7 @@ pub fn Call.advance(
   // It gives up on a host only when that's due, and never as an orphan.
   claim every slot, child in old @children {
     @children.get(slot)?.host == child.host
-      or (child.is_overdue(context.now) and child.is_pending() and not @custody.is_orphan())
+      or (child.is_failover_due(context.now) and child.is_pending() and not @custody.is_orphan())
   }
 
   // Otherwise it does give up, and is woken in time to.
@@ -191,7 +191,7 @@ pub fn Call.advance(
 
 pub fn Call.on_release(self, edit out: Outbox) {
   claim out.has_only_added(old out, (_, message) => @is_own_release(message))
-  claim @has_released_children(out)
+  claim if @outcome is none { @has_released_pending_children(out) }
 
   @end(:released, edit out)
 }

@@ -90,7 +90,7 @@ pub fn Child.deadline(self, parent_deadline: Time) -> Time {
   child_deadline(parent_deadline, @cutoff)
 }
 
-pub fn Child.is_late(self, parent_deadline: Time, now: Time) -> Bool {
+pub fn Child.has_missed_deadline(self, parent_deadline: Time, now: Time) -> Bool {
   claim result
     == (@state == :pending and (now >= parent_deadline or (@cutoff is some(time) and now >= time)))
 
@@ -101,7 +101,7 @@ pub fn Child.give_up_time(self) -> Time? {
   @patience.map(patience => patience.since + patience.limit)
 }
 
-pub fn Child.is_overdue(self, now: Time) -> Bool {
+pub fn Child.is_failover_due(self, now: Time) -> Bool {
   claim result == (@patience is some(patience) and now >= patience.since + patience.limit)
 
   @give_up_time() is some(time) and now >= time
@@ -110,7 +110,7 @@ pub fn Child.is_overdue(self, now: Time) -> Bool {
 // Whether the caller still listens to this host. Once it's due to give up, it doesn't, even if its
 // alarm is yet to ring.
 pub fn Child.is_asking(self, host: NodeName, now: Time) -> Bool {
-  host == @host and not @is_overdue(now)
+  host == @host and not @is_failover_due(now)
 }
 
 pub fn Child.restart_patience(edit self, now: Time) {
@@ -118,7 +118,7 @@ pub fn Child.restart_patience(edit self, now: Time) {
 }
 
 pub fn Child.on_acknowledgment(edit self, acknowledgment: Acknowledgment, now: Time) {
-  claim if acknowledgment.call.node == @host and not (old self).is_overdue(now) {
+  claim if acknowledgment.call.node == @host and not (old self).is_failover_due(now) {
     @patience is not some(patience) or patience.since == now
   } else {
     self == old self
@@ -138,12 +138,12 @@ pub fn Child.fail_over(
   edit placement: Placement,
   edit out: Outbox,
 ) {
-  proved require @is_overdue(context.now)
+  proved require @is_failover_due(context.now)
   claim @host == context.catalog[@task.work].host_after(old @host)
   claim @patience?.since == context.now
   claim out.messages == old out.messages
 
-  patience = @patience else panic("only a child that's overdue fails over")
+  patience = @patience else panic("a child fails over only when that's due")
   placement.avoid(@host, context.now, patience.limit)
   to = context.catalog[@task.work].host_after(@host)
   link = Link { parent, slot: @slot }

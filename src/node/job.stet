@@ -36,7 +36,9 @@ pub fn Attempt.on_reply(edit self, reply: Reply, now: Time, edit out: Outbox) {
   // It uses one result, and only from the host that it's asking.
   claim if old @answer is none
       and now < @job.deadline
-      and (@child is some(child) and reply.call.node == child.host and not child.is_overdue(now)) {
+      and (@child is some(child)
+        and reply.call.node == child.host
+        and not child.is_failover_due(now)) {
     @answer == reply.outcome
   } else {
     self == old self
@@ -69,7 +71,10 @@ pub fn Attempt.advance(
   claim if result is some(alarm) { context.now < alarm <= @job.deadline }
 
   // It gives up on its host only when that's due, and is woken in time to.
-  claim if old @child is some(child) { @child?.host == child.host or child.is_overdue(context.now) }
+  claim if old @child is some(child) {
+    @child?.host == child.host or child.is_failover_due(context.now)
+  }
+
   claim if result is some(alarm) and @child?.give_up_time() is some(time) { alarm <= time }
 
   // An answered job sends nothing, so its tree's lease runs out.
@@ -85,7 +90,7 @@ pub fn Attempt.advance(
     return none
   }
 
-  if edit @child is some(child) and child.is_overdue(context.now) {
+  if edit @child is some(child) and child.is_failover_due(context.now) {
     child.fail_over(@id, context, edit placement, edit out)
     @next_heartbeat = context.now
   }

@@ -9,7 +9,7 @@ pub fn Call.is_waiting_for(self, slot: Int) -> Bool {
 pub fn Call.on_reply(edit self, reply: Reply, now: Time, edit out: Outbox) {
   claim out.has_only_added(old out, (_, message) => @is_own_release(message))
   claim if @custody.is_orphan() { self == old self }
-  claim if @outcome != old @outcome { @has_released_unanswered(out) }
+  claim if @outcome != old @outcome { @has_released_pending_children(out) }
 
   // Whatever a tried child says, the call doesn't fail, and releases nobody.
   claim if (old @children).get(reply.link.slot) is some(child) and child.is_tried {
@@ -22,7 +22,7 @@ pub fn Call.on_reply(edit self, reply: Reply, now: Time, edit out: Outbox) {
       and child.is_pending()
       and old @outcome is none
       and reply.call.node == child.host
-      and not child.is_overdue(now))
+      and not child.is_failover_due(now))
   claim every other, child in old @children {
     other == reply.link.slot or @children.get(other) == child
   }
@@ -64,14 +64,16 @@ fn Call.needs_late_child(self, now: Time) -> Bool {
     not child.is_tried and child.value() is none and now >= child.deadline(@deadline())
   }
 
-  @children.any(child => not child.is_tried and child.is_late(@deadline(), now))
+  @children.any(child => not child.is_tried and child.has_missed_deadline(@deadline(), now))
 }
 
 // They need no release, since a call stops by itself at its deadline.
 fn Call.drop_late_children(edit self, now: Time, edit out: Outbox) {
   deadline = @deadline()
   for edit child in @children {
-    if child.is_tried and child.is_late(deadline, now) { child.go_without(@id, edit out) }
+    if child.is_tried and child.has_missed_deadline(deadline, now) {
+      child.go_without(@id, edit out)
+    }
   }
 }
 
@@ -79,22 +81,16 @@ spec fn Call.is_own_release(self, message: Message) -> Bool {
   message is :release(link) and link.parent == @id
 }
 
-spec fn Call.has_released_children(self, out: Outbox) -> Bool {
-  every slot, child in @children {
-    not @is_waiting_for(slot)
-      or out.messages.has((child.host, :release(Link { parent: @id, slot })))
-  }
-}
-
-spec fn Call.has_released_unanswered(self, out: Outbox) -> Bool {
+spec fn Call.has_released_pending_children(self, out: Outbox) -> Bool {
   every slot, child in @children {
     not child.is_pending() or out.messages.has((child.host, :release(Link { parent: @id, slot })))
   }
 }
 
+// A call that has an outcome released its children when it finished, and doesn't do so again.
 fn Call.release_children(self, edit out: Outbox) {
   claim out.has_only_added(old out, (_, message) => @is_own_release(message))
-  claim @has_released_children(out)
+  claim if @outcome is none { @has_released_pending_children(out) }
   claim if not @children.any(child => child.is_pending()) { out.messages == old out.messages }
 
   for slot, child in @children {

@@ -14,13 +14,16 @@ fn Call.fail_over_where_due(
   edit out: Outbox,
 ) {
   proved require context.now < @deadline()  // So there is a later time to give up at.
-  claim every child in @children { not (child.is_pending() and child.is_overdue(context.now)) }
+  claim every child in @children {
+    not (child.is_pending() and child.is_failover_due(context.now))
+  }
+
   claim every slot, child in old @children {
-    @children.get(slot) == child or (child.is_pending() and child.is_overdue(context.now))
+    @children.get(slot) == child or (child.is_pending() and child.is_failover_due(context.now))
   }
 
   for edit child in @children {
-    if child.is_pending() and child.is_overdue(context.now) {
+    if child.is_pending() and child.is_failover_due(context.now) {
       child.fail_over(@id, context, edit placement, edit out)
       @next_heartbeat = context.now
     }
@@ -37,7 +40,7 @@ fn Call.first_failover(self, limit: Time) -> Time {
   claim every now: Time {
     (now < result)
       == (now < limit
-        and every child in @children { not (child.is_pending() and child.is_overdue(now)) })
+        and every child in @children { not (child.is_pending() and child.is_failover_due(now)) })
   }
 
   var first = limit

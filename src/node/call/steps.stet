@@ -5,7 +5,7 @@ part of call
 fn Call.run_steps(edit self, context: Context, edit placement: Placement, edit out: Outbox) {
   proved require @outcome is none and context.now < @deadline()
   claim @is_on_time(context.now)
-  claim if @outcome is not none { @has_released_unanswered(out) }
+  claim if @outcome is not none { @has_released_pending_children(out) }
   claim if @outcome == :timed_out {
     @needs_late_child(context.now)
   } else {
@@ -13,7 +13,7 @@ fn Call.run_steps(edit self, context: Context, edit placement: Placement, edit o
   }
 
   claim every slot, child in old @children {
-    @children.get(slot) == child or child.is_late(@deadline(), context.now)
+    @children.get(slot) == child or child.has_missed_deadline(@deadline(), context.now)
   }
 
   claim out.has_only_added(old out, (_, message) => @is_own_release(message))
