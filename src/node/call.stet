@@ -97,7 +97,8 @@ pub fn Call.on_request(edit self, request: Request, context: Context, edit out: 
   true
 }
 
-// Does all that's due. Returns when to call it again, or none if the call has ended.
+// Does all that's due. Returns when to call it again, or none if the call has ended. The claims
+// are on four subjects, which are numbered.
 pub fn Call.advance(
   edit self,
   context: Context,
@@ -105,20 +106,50 @@ pub fn Call.advance(
   edit out: Outbox,
 ) -> Time? {
   spec grace = context.timing.grace
+
+  // 1. Being an orphan, and ending.
+  // A grace period begins as soon as there's a cause, and is never begun again.
+  claim @custody.grace_end
+    == if (old @custody).is_orphan() {
+      old @custody.grace_end
+    } else if orphan_cause(@custody.request, context.restarts, context.now) is not none {
+      context.now + grace
+    } else {
+      none
+    }
+
+  // It ends at its deadline, or as an orphan whose grace period is over or that has failed.
+  claim (result is none)
+    == (context.now >= @custody.request.deadline
+      or (@custody.grace_end is some(grace_end)
+        and (context.now >= grace_end or @outcome == :timed_out)))
+
+  // An alarm for the present moment would be taken for the one that has just rung, and be lost.
+  claim if result is some(alarm) { context.now < alarm <= @custody.expiry() }
+
+  // So a call that's woken on time, and hears no more requests, can't outlast its lease by more
+  // than a grace period.
+  claim if context.now <= (old @custody).expiry() and result is some(alarm) {
+    alarm <= @custody.stop_time(grace) <= (old @custody).stop_time(grace)
+  }
+
+  // 2. Messages.
   claim out.has_only_added(old out, (to, message) => @may_send(to, message))
+
+  // It releases its children in the step in which it ends or fails, and otherwise cancels nothing.
   claim if result is none {
     (@outcome is not none or @has_released_pending_children(out))
       and out.has_only_added(old out, (_, message) => @is_own_release(message))
   }
 
-  // A call that fails waits for nothing more, so it has to release its children in that step.
   claim if @outcome != old @outcome { @has_released_pending_children(out) }
-
-  // It fails only for a late child that isn't tried, and cancels nothing unless it fails or ends.
-  claim if @outcome == :timed_out and old @outcome is none { @needs_late_child(context.now) }
   claim if result is not none and @outcome != :timed_out {
     out.has_only_added(old out, (_, message) => message is not :release(_))
   }
+
+  // 3. Children's deadlines.
+  // It fails only for a late child that isn't tried.
+  claim if @outcome == :timed_out and old @outcome is none { @needs_late_child(context.now) }
 
   // It goes on without a child at that child's deadline, and no sooner, and is woken in time to.
   claim every slot, child in old @children {
@@ -131,21 +162,7 @@ pub fn Call.advance(
     }
   }
 
-  // A grace period begins as soon as there's a cause, and is never begun again.
-  claim @custody.grace_end
-    == if (old @custody).is_orphan() {
-      old @custody.grace_end
-    } else if orphan_cause(@custody.request, context.restarts, context.now) is not none {
-      context.now + grace
-    } else {
-      none
-    }
-
-  claim (result is none)
-    == (context.now >= @custody.request.deadline
-      or (@custody.grace_end is some(grace_end)
-        and (context.now >= grace_end or @outcome == :timed_out)))
-
+  // 4. Failover.
   // It gives up on a host only when that's due, and never as an orphan.
   claim every slot, child in old @children {
     @children.get(slot)?.host == child.host
@@ -157,15 +174,6 @@ pub fn Call.advance(
     every child in @children {
       not child.is_pending() or child.give_up_time() is not some(time) or alarm <= time
     }
-  }
-
-  // An alarm for the present moment would be taken for the one that has just rung, and be lost.
-  claim if result is some(alarm) { context.now < alarm <= @custody.expiry() }
-
-  // So a call that's woken on time, and hears no more requests, can't outlast its lease by more
-  // than a grace period.
-  claim if context.now <= (old @custody).expiry() and result is some(alarm) {
-    alarm <= @custody.stop_time(grace) <= (old @custody).stop_time(grace)
   }
 
   now = context.now
