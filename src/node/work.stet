@@ -38,6 +38,9 @@ pub type Argument =
   | parameter(Size)  // The caller's own argument at this position.
   | now              // A timestamp, which differs when the call is made again.
 
+// Whether it says `within 0ms`, so that the child times out before it can start.
+pub fn Invocation.has_no_time(self) -> Bool { @timeout is some(time) and time <= 0s }
+
 pub fn Invocation.task(self, caller: Task, now: Time) -> Task {
   arguments = @arguments.map(argument => match argument {
     :literal(text) => text

@@ -63,6 +63,14 @@ test "a try that's given no time starts nothing, and takes no host's turn" {
   expect page_story("try visit within 0ms; call visit") == "without visit() 2, log1 4, done 208"
 }
 
+test "a call that's given no time takes a host's turn, and an orphan waits to be adopted for it" {
+  second_job = "at 10ms job api visit within 1s"
+  expect page_story("call visit within 0ms; {second_job}") == "timed out 4, log2 12, done 214"
+
+  faults = "at 10ms crash web; at 200ms restart web"
+  expect page_story("compute 150ms; call visit within 0ms; {faults}") == "timed out 229"
+}
+
 test "an orphan waits to be adopted before it tries a call, unless that's given no time" {
   faults = "at 10ms crash web; at 200ms restart web"
   expect page_story("compute 150ms; try visit within 10ms; {faults}")

@@ -32,13 +32,16 @@ fn Call.run_steps(edit self, context: Context, edit placement: Placement, edit o
         @busy_until = now + duration
         out.record(@id, :computing(duration))
       }
-      :call(invocation)
-        if invocation.is_tried and invocation.timeout is some(time) and time <= 0s =>
-          out.record(@id, :went_on_without(invocation.task(@custody.request.task, now)))
+      // A try with no time needs no host and can't fail the call, so even an orphan goes past it.
+      :call(invocation) if invocation.is_tried and invocation.has_no_time() =>
+        out.record(@id, :went_on_without(invocation.task(@custody.request.task, now)))
       :call(_) if @custody.is_orphan() => return
       :call(invocation) => {
-        deadline = @start_child(invocation, context, edit placement)
-        if now >= deadline { return @finish(:timed_out, now, edit out) }
+        @start_child(invocation, context, edit placement)
+
+        // A `call` with no time is a late child like any other: it has taken a host's turn, and
+        // that host gets a release. The call fails here, before it sends a request or goes on.
+        if invocation.has_no_time() { return @finish(:timed_out, now, edit out) }
       }
       :wait => if @children.any(child => child.is_pending()) { return }
     }
@@ -47,13 +50,12 @@ fn Call.run_steps(edit self, context: Context, edit placement: Placement, edit o
   }
 }
 
-// Returns the child's deadline, which has already come if its timeout is zero.
 fn Call.start_child(
   edit self,
   invocation: Invocation,
   context: Context,
   edit placement: Placement,
-) -> Time {
+) {
   now = context.now
   task = invocation.task(@custody.request.task, now)
   cutoff = invocation.timeout.map(timeout => now + timeout)
@@ -63,7 +65,6 @@ fn Call.start_child(
   patience = patience_for(task, context)
   @children.push(Child(@children.size, host, task, cutoff, patience, invocation.is_tried))
   @next_heartbeat = now
-  deadline
 }
 
 fn Call.finish_if_complete(edit self, now: Time, edit out: Outbox) {
