@@ -5,8 +5,8 @@ import ./report/report
 import ./sim/generate { Shape, generate }
 import ./sim/line { is_valid_duration }
 import ./sim/parse { parse }
-import ./sim/scenario { Scenario }
 import ./sim/simulation
+import ./sim/warnings { warnings }
 
 // Simulates servers that find orphaned remote calls, and adopt or cancel them.
 type Command =
@@ -38,47 +38,6 @@ fn print(text: Str) -> u8 {
   0
 }
 
-// Such a scenario is still run, since seeing what goes wrong may be its purpose.
-fn warn_of_short_lease(scenario: Scenario) {
-  needed = scenario.renewal_time()
-  if scenario.timing.lease > needed { return }
-  io.print_error(
-    "orphans: warning: healthy calls may be orphaned unless the lease is over {needed}"
-  )
-}
-
-// Within a lease, a replacement would come before the old call's children were orphans.
-fn warn_of_short_failover(scenario: Scenario) {
-  failover = scenario.timing.failover else return
-  lease = scenario.timing.lease
-  needed = scenario.acknowledgment_time()
-  if failover >= lease and failover > needed { return }
-  io.print_error(
-    "orphans: warning: callers may give up too soon unless the failover time is at least the lease "
-      + "({lease}) and over {needed}"
-  )
-}
-
-fn warn_of_early_replacement(scenario: Scenario) {
-  failover = scenario.timing.failover else return
-  needed = scenario.offer_time()
-  if failover > needed { return }
-  io.print_error(
-    "orphans: warning: replacements may come too soon to adopt unless the failover time is over "
-      + "{needed} ({needed + 1ms} or more)"
-  )
-}
-
-// A restarted node waits one heartbeat for the answers to its announcement.
-fn warn_of_short_heartbeat(scenario: Scenario) {
-  needed = scenario.longest_round_trip()
-  if scenario.timing.heartbeat > needed or not scenario.has_restart() { return }
-  io.print_error(
-    "orphans: warning: restarted callers may miss their orphans unless the heartbeat is over "
-      + "{needed} ({needed + 1ms} or more)"
-  )
-}
-
 fn run(file: cli.FileOrDash, options: Run) -> u8 {
   bytes = (io.reader_or_stdin(file.path()).read_all()) catch e { return report_error(2, "{e}") }
   text = bytes.utf8() else return report_error(1, "the scenario isn't UTF-8")
@@ -93,10 +52,7 @@ fn run(file: cli.FileOrDash, options: Run) -> u8 {
     scenario.timing.failover = time
   }
 
-  warn_of_short_lease(scenario)
-  warn_of_short_failover(scenario)
-  warn_of_early_replacement(scenario)
-  warn_of_short_heartbeat(scenario)
+  for warning in warnings(scenario) { io.print_error("orphans: warning: {warning}") }
   log = simulation.run(scenario)
   if options.brief { return print(report.brief_report(log)) }
   print(if options.totals { report.totals_report(log) } else { report.full_report(log) })

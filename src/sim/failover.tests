@@ -4,6 +4,7 @@ import ./audit { audit }
 import ./odd_scenarios { odd_scenario }
 import ./parse { parse }
 import ./simulation { Trace }
+import ./warnings { acknowledgment_time, renewal_time }
 
 // Runs a scenario before the observer. Its lines may be joined by semicolons.
 fn run(lines: Str) -> Trace {
@@ -221,7 +222,7 @@ test "with no faults, loss or warnings, nobody gives up" (seed: Int) {
   var scenario = parse(odd_scenario(seed))
   scenario.actions.retain(((_, action)) => action is :submit(_))
   scenario.conditions.loss = 0
-  scenario.timing.lease = scenario.renewal_time() + 1ms
-  scenario.timing.failover = max(scenario.timing.lease, scenario.acknowledgment_time() + 1ms)
+  scenario.timing.lease = renewal_time(scenario) + 1ms
+  scenario.timing.failover = max(scenario.timing.lease, acknowledgment_time(scenario) + 1ms)
   expect not simulation.run(scenario).entries.any(((_, entry)) => entry is :event(:failover(_)))
 }

@@ -5,6 +5,7 @@ import ./generate { Shape, generate }
 import ./network { Conditions }
 import ./odd_scenarios { odd_scenario }
 import ./parse { parse }
+import ./warnings { renewal_time }
 
 // With no faults, the three calls start at 2ms, 4ms and 6ms, and the job is answered at 512ms.
 // Each of the job's heartbeats takes as long to reach them.
@@ -348,7 +349,7 @@ test "with no faults or loss, a lease that gets no warning makes no orphans" (se
   var scenario = parse(odd_scenario(seed))
   scenario.actions.retain(((_, action)) => action is :submit(_))
   scenario.conditions.loss = 0
-  scenario.timing.lease = scenario.renewal_time() + 1ms
+  scenario.timing.lease = renewal_time(scenario) + 1ms
   expect run(scenario).when(event => event is :orphaned(_, _)) == ""
 }
 
