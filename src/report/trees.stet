@@ -86,7 +86,7 @@ fn describe_account(account: Account) -> Text {
   "{account.work_ms}ms useful{saved}"
 }
 
-// A result is sent again until it's acknowledged, but is only mentioned again after an adoption.
+// A result is sent again until it's released, but is only mentioned again after an adoption.
 fn story(call: CallRecord) -> List<(Time, Text)> {
   var lines = List<(Time, Text)>(), is_result_mentioned = false
   for (time, event) in call.events {

@@ -12,13 +12,21 @@ pub data Line { number: Int, words: List<Str> }
 pub fn split_lines(text: Str) -> List<Line> {
   var lines = List<Line>()
   for index, source in text.lines() {
-    if source.cut('#').0.is_blank() { continue }
-    var words = source.words().list()
-    if words.find_where(word => word.starts_with("#")) is some(comment) { words.truncate(comment) }
-    lines.push(Line { number: index + 1, words })
+    if is_blank_or_comment(source) { continue }
+    lines.push(Line { number: index + 1, words: words_before_comment(source) })
   }
 
   lines
+}
+
+// Words are split only at ASCII spaces, so a `#` that's indented with another kind, such as a
+// no-break space, isn't at the start of a word. So a whole line is judged before it's split.
+fn is_blank_or_comment(source: Str) -> Bool { source.cut('#').0.is_blank() }
+
+fn words_before_comment(source: Str) -> List<Str> {
+  var words = source.words().list()
+  if words.find_where(word => word.starts_with("#")) is some(comment) { words.truncate(comment) }
+  words
 }
 
 pub fn Line.mistake(self, take message: Text) -> Mistake {
