@@ -1,6 +1,7 @@
 // These tests run the real main on a simulated machine.
 import random
 import server/scenarios { CommandResult, run_command, start_command, write_file }
+import ./sim/runs { as_lines }
 
 const restart_example: [u8] = embed "../examples/restart.txt"
 const middle_example: [u8] = embed "../examples/middle.txt"
@@ -120,9 +121,8 @@ const pages = """
     compute 400ms
   """
 
-// Runs a scenario whose lines may be joined by semicolons.
 fn run_brief(scenario: Str, options: Str = "") -> CommandResult {
-  run_command("run - --brief {options}", input: scenario.replace("; ", "\n"))
+  run_command("run - --brief {options}", input: as_lines(scenario))
 }
 
 fn printed(lines: Str) -> CommandResult { CommandResult { exit_code: 0, stdout: "{lines}\n" } }
@@ -313,13 +313,13 @@ test "a hasty failover ignores the old host's result, and gets a warning" with s
 
 // A job for a page that has these steps.
 fn visit_scenario(steps: Str, visit: Str = "compute 200ms") -> Text {
-  """
+  as_lines("""
     nodes web api db log
     work page $u on api; {steps}
     work visit $u on log; {visit}
     work query $u on db; compute 100ms
     at 0ms job web page ann within 1s
-    """.replace("; ", "\n")
+    """)
 }
 
 fn page_answer(answer: Str) -> CommandResult { printed("Job 1: page(ann) on web, {answer}") }

@@ -1,6 +1,7 @@
 import /src/node/work { Catalog }
 import /src/sim/generate { Shape, generate }
 import /src/sim/parse { parse }
+import /src/sim/runs { play }
 import /src/sim/simulation
 
 // With no faults, report computes from 0 to 10ms, lookup from 10 to 30ms and scan from 10 to 510ms.
@@ -17,9 +18,7 @@ const tree = """
     compute 500ms
   """
 
-fn accounts_of(lines: Str) -> List<Account> {
-  settle(History.of(simulation.run(parse("{tree}\n{lines.replace("; ", "\n")}")))).values()
-}
+fn accounts_of(lines: Str) -> List<Account> { settle(History.of(play("{tree}; {lines}"))).values() }
 
 fn after(faults: Str) -> List<Account> { accounts_of("at 0ms job web report within 2s; {faults}") }
 
@@ -76,7 +75,7 @@ test "an orphan that its parent releases counts as canceled, and not as unwanted
 
 test "a call that two jobs collected is counted once" {
   // The split swallows the first job's release, so the finished call is there for the second.
-  scenario = parse("""
+  log = play("""
     nodes web db
     work scan on db
       compute 50ms
@@ -88,14 +87,14 @@ test "a call that two jobs collected is counted once" {
     at 60ms job web scan within 1s
     """)
 
-  history = History.of(simulation.run(scenario))
+  history = History.of(log)
   expect history.jobs.all((_, job) => job.answer is some((_, :value(_))))
   expect settle(history).values() == [Account { fate: :useful, work_ms: 50, saved_ms: 50 }]
 }
 
 test "an adoption saves nothing if the job had its result already, and the adopter gets none" {
   // As above, but web crashes for good while the result is on its way to the second job.
-  scenario = parse("""
+  log = play("""
     nodes web db
     work scan on db
       compute 50ms
@@ -108,7 +107,7 @@ test "an adoption saves nothing if the job had its result already, and the adopt
     at 88ms crash web
     """)
 
-  history = History.of(simulation.run(scenario))
+  history = History.of(log)
   expect history.jobs[1].answer is some((_, :value(_))) and history.jobs[2].answer is none
   expect settle(history).values() == [Account { fate: :useful, work_ms: 50, saved_ms: 0 }]
 }

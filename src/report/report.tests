@@ -3,11 +3,11 @@ import /src/sim/generate { Shape, generate }
 import /src/sim/odd_scenarios { odd_scenario, with_tries }
 import /src/sim/parse { parse }
 import /src/sim/replay { Life, Replay, replay }
+import /src/sim/runs { play }
 import /src/sim/simulation
 
 fn report_of(lines: Str) -> Text {
-  text = "nodes web db; work scan on db; compute 200ms; {lines}"
-  full_report(simulation.run(parse(text.replace("; ", "\n"))))
+  full_report(play("nodes web db; work scan on db; compute 200ms; {lines}"))
 }
 
 test "an adopted call is traced under its new parent" {
@@ -181,7 +181,7 @@ test "the report mentions a result once, and once more for each adoption that it
 
 test "failovers are listed in order, under the job whose tree has their caller in full" {
   // The first job starts the report, which the second adopts between its two failovers.
-  log = simulation.run(parse("""
+  log = play("""
     nodes web api db1 db2 db3
     failover 100ms
     work lookup on web
@@ -197,7 +197,7 @@ test "failovers are listed in order, under the job whose tree has their caller i
     at 1110ms crash web
     at 1120ms restart web
     at 1120ms job web report within 2s
-    """))
+    """)
 
   second = """
     Job 2: report() on web, done at 1303ms with result d1009ecb

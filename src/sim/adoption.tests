@@ -2,8 +2,8 @@
 // here loses nothing from a restart on, and is quick, so a caller knows of all its orphans.
 import random { Rng }
 import /src/node/protocol { CallId, NodeName, Request, Time }
-import ./audit { audit }
 import ./parse { parse }
+import ./runs { play, run_audited }
 import ./simulation { Trace }
 
 const replicas: List<Text> = ["db1", "db2", "db3"]
@@ -83,8 +83,7 @@ fn expect_no_missed_adoption(log: Trace, doubt: Duration) {
 
 fn check_adoptions(text: Str) {
   scenario = parse(text)
-  log = simulation.run(scenario)
-  audit(scenario, log)
+  log = run_audited(scenario)
   expect_no_missed_adoption(log, scenario.timing.heartbeat * 2 + scenario.conditions.max_latency)
 }
 
@@ -207,9 +206,7 @@ fn downtime_scenario(seed: Int, is_replacement: Bool) -> Text {
 }
 
 fn check_downtime(seed: Int, is_replacement: Bool) {
-  scenario = parse(downtime_scenario(seed, is_replacement))
-  log = simulation.run(scenario)
-  audit(scenario, log)
+  log = play(downtime_scenario(seed, is_replacement))
   hosts = log.entries.filter_map(((_, entry)) => {
     :event(:call(id, :started(request))) = entry else return none
     if request.task.arguments.has("june") { id.node } else { none }

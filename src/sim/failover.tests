@@ -1,30 +1,10 @@
 // Runs of callers that give up on their hosts.
 import /src/node/protocol { CallId }
-import ./audit { audit }
 import ./odd_scenarios { odd_scenario }
 import ./parse { parse }
+import ./runs { play, run_audited, story }
 import ./simulation { Trace }
 import ./warnings { acknowledgment_time, renewal_time }
-
-// Runs a scenario before the observer. Its lines may be joined by semicolons.
-fn run(lines: Str) -> Trace {
-  scenario = parse(lines.replace("; ", "\n"))
-  log = simulation.run(scenario)
-  audit(scenario, log)
-  log
-}
-
-// Lists the failovers and the jobs' answers, with their times.
-fn Trace.story(self) -> Text {
-  found = @entries.filter_map(((time, entry)) => match entry {
-    :event(:failover(failover)) => "{failover.from} to {failover.to} {time.ms()}"
-    :event(:job(_, :answered(:value(_)))) => "done {time.ms()}"
-    :event(:job(_, :answered(:timed_out))) => "timed out {time.ms()}"
-    else => none
-  })
-
-  found.join(", ")
-}
 
 const scans = "nodes web api db1 db2 db3; work scan on db1 db2; compute 400ms"
 const scan_job = "{scans}; at 0ms job web scan within 2s"
@@ -36,28 +16,28 @@ fn scan_for_either_caller() -> Text {
 
 test "a caller gives up one failover time after its last acknowledgment, or its first request" {
   caller = scan_for_either_caller()
-  expect run("{caller}; failover 150ms").story() == "done 404"
-  expect run("{caller}; failover 150ms; at 110ms crash db1").story() == "db1 to db2 254, done 658"
-  expect run("{caller}; failover 150ms; at 0ms crash db1").story() == "db1 to db2 150, done 554"
+  expect story(play("{caller}; failover 150ms")) == "done 404"
+  expect story(play("{caller}; failover 150ms; at 110ms crash db1")) == "db1 to db2 254, done 658"
+  expect story(play("{caller}; failover 150ms; at 0ms crash db1")) == "db1 to db2 150, done 554"
 }
 
 test "a caller goes round the hosts until its deadline, and doesn't give up just then" {
-  log = run("""
+  log = play("""
     nodes web db1 db2 db3; failover 100ms; work scan on db1 db2 db1 db3
     at 0ms split web; at 0ms job web scan within 500ms
     """)
 
-  expect log.story()
+  expect story(log)
     == "db1 to db2 100, db2 to db3 200, db3 to db1 300, db1 to db2 400, timed out 500"
 }
 
 test "work with one host never fails over, even if that's listed twice" {
-  log = run("""
+  log = play("""
     nodes web db; failover 100ms; work scan on {each("db", "db db")}
     at 0ms crash db; at 0ms job web scan within 500ms
     """)
 
-  expect log.story() == "timed out 500"
+  expect story(log) == "timed out 500"
 }
 
 // At 20ms the message is put on the agenda before the alarm that it ties with, and at 25ms after.
@@ -65,66 +45,65 @@ test "an acknowledgment or a result that arrives exactly at the failover time is
   latency = each(20, 25)
   tie = "{scan_for_either_caller()}; latency {latency}ms; failover {2 * latency}ms"
   quick = tie.replace("400ms", "0ms")
-  expect run(each(tie, quick)).story().starts_with("db1 to db2 {2 * latency}, db2 to db1 ")
-  expect run(quick.replace("failover {2 * latency}ms", "failover {2 * latency + 1}ms")).story()
+  expect story(play(each(tie, quick))).starts_with("db1 to db2 {2 * latency}, db2 to db1 ")
+  expect story(play(quick.replace("failover {2 * latency}ms", "failover {2 * latency + 1}ms")))
     == "done {2 * latency}"
 }
 
 test "the old call's result is ignored, and it isn't released" {
-  log = run("""
+  log = play("""
     {scan_for_either_caller().replace("400ms", "180ms")}
     failover 40ms; at 110ms split db1; at 160ms heal
     """)
 
-  expect log.story() == "db1 to db2 144, done 328"
+  expect story(log) == "db1 to db2 144, done 328"
   expect log.entries.any(((time, entry)) => {
     time == 200ms and entry is :event(:call(id, :orphaned(:lease_expired, _))) and id.node == "db1"
   })
 }
 
 test "a caller that comes round to a host again takes its orphan back" {
-  log = run("{scan_for_either_caller()}; failover 120ms; at 110ms split web; at 330ms heal")
-  expect log.story() == "db1 to db2 224, db2 to db1 344, done 404"
+  log = play("{scan_for_either_caller()}; failover 120ms; at 110ms split web; at 330ms heal")
+  expect story(log) == "db1 to db2 224, db2 to db1 344, done 404"
 }
 
 test "an orphan doesn't fail over, and counts afresh from its adoption" {
-  log = run("""
+  log = play("""
     {scans}; failover 150ms; work report on api; call scan; at 0ms job web report within 2s
     at 110ms crash web; at 110ms crash db1; at 340ms restart web
     """)
 
-  expect log.story() == "db1 to db2 517, done 923"
+  expect story(log) == "db1 to db2 517, done 923"
 }
 
 // The page is due to give up at 256ms, and the news takes 2ms.
 test "a caller may still give up in the millisecond in which news of a restart orphans it" {
-  (restart, story) = each((253, "done 508"), (254, "db1 to db2 256, timed out 700"))
-  log = run("""
+  (restart, expected) = each((253, "done 508"), (254, "db1 to db2 256, timed out 700"))
+  log = play("""
     nodes web api db1 db2; failover 150ms; work page on api; call query
     work query on db1 db2; compute 500ms; at 0ms job web page within 700ms
     at 110ms split db1; at 240ms crash web; at {restart}ms restart web; at 260ms heal
     """)
 
-  expect log.story() == story
+  expect story(log) == expected
 }
 
 test "later jobs skip the silent host until it's heard from, but a failover doesn't" {
   jobs = [300, 310, 1010].map(ms => "at {ms}ms job web scan within 2s").join("; ")
   outage = "{scan_job}; failover 150ms; at 0ms crash db1; {jobs}"
-  expect run(outage).story() == "db1 to db2 150, done 554, done 704, done 714, done 1414"
-  expect run("{outage}; at 800ms restart db1; at 900ms crash db1")
-    .story()
+  expect story(play(outage)) == "db1 to db2 150, done 554, done 704, done 714, done 1414"
+  expect story(play("{outage}; at 800ms restart db1; at 900ms crash db1"))
     .ends_with("done 714, db1 to db2 1160, done 1564")
-  expect run("{outage}; at 1000ms crash db2").story().contains("done 714, db2 to db1 1160")
+  expect story(play("{outage}; at 1000ms crash db2")).contains("done 714, db2 to db1 1160")
 }
 
 test "a failover doesn't move the turn" {
-  log = run("""
+  log = play("""
     nodes web db1 db2 db3; failover 150ms; work scan on db1 db2 db3; at 0ms crash db1
     at 0ms job web scan within 1s; at 200ms crash db2; at 200ms job web scan within 1s
     """)
 
-  expect log.story() == "db1 to db2 150, done 154, db2 to db3 350, done 354"
+  expect story(log) == "db1 to db2 150, done 154, db2 to db3 350, done 354"
 }
 
 // Lists each adoption by a new parent.
@@ -151,22 +130,22 @@ const pages = """
   """
 
 test "a replacement goes to the old call's orphan, and adopts it" {
-  log = run("{pages}; at 110ms {each("crash", "split")} api1")
+  log = play("{pages}; at 110ms {each("crash", "split")} api1")
   expect log.handovers() == "db2.0#1 to api2.0#1 278"
-  expect log.story() == "timed out 1, api1 to api2 254, done 828"
+  expect story(log) == "timed out 1, api1 to api2 254, done 828"
 }
 
 test "a replacement adopts from a call that was never heard from, or from two hosts ago" {
   quick = pages.replace("compute 20ms; ", "")
-  expect run("{quick}; at 3ms split api1 db2; at 5ms heal; at 5ms crash api1").handovers()
+  expect play("{quick}; at 3ms split api1 db2; at 5ms heal; at 5ms crash api1").handovers()
     == "db2.0#1 to api2.0#1 154"
-  expect run("{pages}; at 110ms crash api1; at 110ms crash api2").handovers()
+  expect play("{pages}; at 110ms crash api1; at 110ms crash api2").handovers()
     == "db2.0#1 to api3.0#1 428"
 }
 
 test "other calls on the replacement's host don't adopt its orphan, or go to its node" {
   other = "work other on api2; call query ann; at 210ms job web other within 2s"
-  log = run(
+  log = play(
     "{pages}; {other}; at 110ms crash api1; {each("", "at 120ms restart api1; at 130ms crash api1")}"
   )
   expect log.handovers() == "db2.0#1 to api2.0#2 278"
@@ -179,18 +158,18 @@ test "other calls on the replacement's host don't adopt its orphan, or go to its
 
 test "a replacement doesn't adopt for other arguments, or after the grace period" {
   scenario = each(pages.replace("query ann", "query $now"), "{pages}; grace 78ms")
-  expect run("{scenario}; at 110ms crash api1").handovers() == ""
+  expect play("{scenario}; at 110ms crash api1").handovers() == ""
 }
 
 test "a replacement that has been adopted itself still adopts the old call's orphan" {
-  log = run(
+  log = play(
     "{pages.replace("20ms", "100ms")}; at 110ms crash api1; at 260ms crash web; at 260ms restart web"
   )
   expect log.handovers() == "api2.0#1 to web.1#1 287, db2.0#1 to api2.0#1 358"
 }
 
 test "a replacement adopts an orphan that never heard of its old parent's adoption" {
-  log = run("""
+  log = play("""
     {pages}; at 110ms split db2; at 110ms crash web; at 120ms restart web
     at 160ms crash api1; at 170ms heal
     """)
@@ -199,22 +178,22 @@ test "a replacement adopts an orphan that never heard of its old parent's adopti
 }
 
 test "a call that's taken back replaces its own replacement" {
-  log = run("""
+  log = play("""
     {pages.replace("on api1 api2 api3", "on api1 api2")}
     at 110ms split api1; at 300ms crash api2; at 300ms heal
     """)
 
   expect log.handovers() == "db2.0#1 to api2.0#1 278, db2.0#1 to api1.0#2 437"
-  expect log.story() == "timed out 1, api1 to api2 254, api2 to api1 433, done 828"
+  expect story(log) == "timed out 1, api1 to api2 254, api2 to api1 433, done 828"
 }
 
 test "the rules hold in odd scenarios with failover" (seed: Int) {
-  _ = run(odd_scenario(seed, has_failover: true))
+  _ = play(odd_scenario(seed, has_failover: true))
 }
 
 test "the rules hold in the first odd scenarios with failover" {
   set_time_limit(120s)
-  for seed in 0..1000 { _ = run(odd_scenario(seed, has_failover: true)) }
+  for seed in 0..1000 { _ = play(odd_scenario(seed, has_failover: true)) }
 }
 
 // The warning about adoption is no excuse, so the failover time here may get it.
@@ -224,5 +203,5 @@ test "with no faults, loss or warnings, nobody gives up" (seed: Int) {
   scenario.conditions.loss = 0
   scenario.timing.lease = renewal_time(scenario) + 1ms
   scenario.timing.failover = max(scenario.timing.lease, acknowledgment_time(scenario) + 1ms)
-  expect not simulation.run(scenario).entries.any(((_, entry)) => entry is :event(:failover(_)))
+  expect not run_audited(scenario).entries.any(((_, entry)) => entry is :event(:failover(_)))
 }

@@ -2,8 +2,7 @@
 // an adoption by a replacement.
 import random { Rng }
 import /src/node/protocol { CallId, Link, Request, Time }
-import ./audit { audit }
-import ./parse { parse }
+import ./runs { play }
 import ./simulation { Trace }
 
 const apis: List<Text> = ["api1", "api2", "api3"]
@@ -34,13 +33,6 @@ fn workload(edit rng: Rng) -> Text {
   text
 }
 
-fn run(text: Str) -> Trace {
-  scenario = parse(text)
-  log = simulation.run(scenario)
-  audit(scenario, log)
-  log
-}
-
 const failover_time = 150ms
 
 // One or two api hosts go down for good, and nothing else goes wrong.
@@ -49,7 +41,7 @@ fn run_outage(seed: Int, latency: Duration) -> Trace {
   var text = "{workload(edit rng)}failover {failover_time}\nlatency {latency}\n"
   count = rng.between(1, 2)
   for api in rng.sample(apis, count) { text.add("at {rng.below(600)}ms crash {api}\n") }
-  run(text)
+  play(text)
 }
 
 // With no restarts, an orphan's parent was replaced if another call has that parent's link.
@@ -132,7 +124,7 @@ fn run_storm(seed: Int) -> Trace {
     }
   }
 
-  run(text)
+  play(text)
 }
 
 test "the rules hold in a storm" (seed: Int) { _ = run_storm(seed) }

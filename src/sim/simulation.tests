@@ -1,10 +1,10 @@
 import /src/node/effects { CallEvent, Ending }
 import /src/node/work { Catalog }
-import ./audit { audit }
 import ./generate { Shape, generate }
 import ./network { Conditions }
 import ./odd_scenarios { odd_scenario }
 import ./parse { parse }
+import ./runs { play, run_audited, story }
 import ./warnings { renewal_time }
 
 // With no faults, the three calls start at 2ms, 4ms and 6ms, and the job is answered at 512ms.
@@ -20,7 +20,7 @@ const chain = """
   at 0ms job web report within 2s
   """
 
-fn run_chain(faults: Str) -> Trace { run(parse("{chain}\n{faults.replace("; ", "\n")}")) }
+fn run_chain(faults: Str) -> Trace { play("{chain}; {faults}") }
 
 // Lists the calls that had such an event, and when.
 fn Trace.when(self, matches: fn(CallEvent) -> Bool) -> Text {
@@ -31,21 +31,11 @@ fn Trace.when(self, matches: fn(CallEvent) -> Bool) -> Text {
   found.join(", ")
 }
 
-fn Trace.answers(self) -> Text {
-  found = @entries.filter_map(((time, entry)) => match entry {
-    :event(:job(_, :answered(:value(_)))) => "done {time.ms()}"
-    :event(:job(_, :answered(:timed_out))) => "timed out {time.ms()}"
-    else => none
-  })
-
-  found.join(", ")
-}
-
 test "with no faults, each call runs once and nothing is orphaned" {
   log = run_chain("")
   expect log.when(event => event is :started(_)) == "api.0#1 2, db.0#1 4, disk.0#1 6"
   expect log.when(event => event is :orphaned(_, _)) == ""
-  expect log.answers() == "done 512"
+  expect story(log) == "done 512"
 }
 
 test "a restarted caller adopts the whole tree, and the job loses no time" {
@@ -54,7 +44,7 @@ test "a restarted caller adopts the whole tree, and the job loses no time" {
   expect log.when(event => event is :orphaned(:ancestor_restarted("web"), _))
     == "db.0#1 152, disk.0#1 152"
   expect log.when(event => event is :adopted(_)) == "api.0#1 177, db.0#1 179, disk.0#1 181"
-  expect log.answers() == "done 512"
+  expect story(log) == "done 512"
 }
 
 test "a tree whose caller never returns stops, even where no message can reach" {
@@ -62,20 +52,20 @@ test "a tree whose caller never returns stops, even where no message can reach" 
   expect log.when(event => event is :orphaned(:lease_expired, _))
     == "api.0#1 200, db.0#1 200, disk.0#1 200"
   expect log.when(event => event is :ended(:unadopted)) == "api.0#1 500, db.0#1 500, disk.0#1 500"
-  expect log.answers() == ""
+  expect story(log) == ""
 }
 
 test "a caller that restarts after the grace period starts again" {
   log = run_chain("at 110ms crash web; at 600ms restart web")
   expect log.when(event => event is :adopted(_)) == ""
-  expect log.answers() == "done 1137"
+  expect story(log) == "done 1137"
 }
 
 test "a call in the middle is run again, and adopts its old child" {
   log = run_chain("at 110ms crash db; at 150ms restart db")
   expect log.when(event => event is :started(_)).ends_with("disk.0#1 6, db.1#1 179")
   expect log.when(event => event is :adopted(_)) == "disk.0#1 181"
-  expect log.answers() == "done 512"
+  expect story(log) == "done 512"
 }
 
 test "an orphan that finishes during a split keeps its result until its parent is back" {
@@ -83,7 +73,7 @@ test "an orphan that finishes during a split keeps its result until its parent i
   expect log.when(event => event is :orphaned(_, _)) == "disk.0#1 475"
   expect log.when(event => event is :finished(_)).starts_with("disk.0#1 506")
   expect log.when(event => event is :adopted(_)) == "disk.0#1 606"
-  expect log.answers() == "done 612"
+  expect story(log) == "done 612"
 }
 
 test "a tree can be adopted twice" {
@@ -92,15 +82,15 @@ test "a tree can be adopted twice" {
   )
   expect log.when(event => event is :adopted(request) and request.link.parent.restart == 2)
     == "api.0#1 427"
-  expect log.answers() == "done 512"
+  expect story(log) == "done 512"
 }
 
 test "a job times out if a host stays down" {
-  expect run_chain("at 110ms crash disk").answers() == "timed out 2000"
+  expect story(run_chain("at 110ms crash disk")) == "timed out 2000"
 }
 
 test "a child that's given no time fails its parent at once, even if nobody else wakes it" {
-  scenario = parse("""
+  log = play("""
     nodes web api db
     work report on api
       compute 10ms
@@ -110,14 +100,12 @@ test "a child that's given no time fails its parent at once, even if nobody else
     {each("", "at 5ms crash web")}
     """)
 
-  log = run(scenario)
   expect log.when(event => event is :finished(:timed_out)) == "api.0#1 12"
-  audit(scenario, log)
 }
 
 // The first job takes db1's turn, so that the second one's scan runs on db2.
 fn run_replicas(call: Str) -> Trace {
-  run(parse("""
+  play("""
     nodes web db1 db2
     work report on web
       {call}
@@ -130,22 +118,22 @@ fn run_replicas(call: Str) -> Trace {
     at 0ms job web report within 2s
     at 510ms crash web
     at 520ms restart web
-    """))
+    """)
 }
 
 test "an offer leads the restarted caller to the replica that has its orphan" {
   log = run_replicas("call scan june")
   expect log.when(event => event is :adopted(_)) == "db2.0#1 547, db1.0#1 549"
-  expect log.answers() == "timed out 1, done 608"
+  expect story(log) == "timed out 1, done 608"
 }
 
 test "adoption extends the deadlines of the whole subtree" {
-  expect run_replicas("call scan june within 560ms").answers() == "timed out 1, done 608"
+  expect story(run_replicas("call scan june within 560ms")) == "timed out 1, done 608"
 }
 
 // Random runs seldom reach this, since a restart is announced to every node.
 test "a descendant that never hears of the restart has its deadline extended too" {
-  scenario = parse("""
+  log = play("""
     nodes web api db disk
     work report on api
       call query within 550ms
@@ -160,11 +148,9 @@ test "a descendant that never hears of the restart has its deadline extended too
     at 121ms heal
     """)
 
-  log = run(scenario)
   expect log.when(event => event is :adopted(_)) == "db.0#1 154"
   expect log.when(event => event == :extended(702ms)) == "disk.0#1 156"
-  expect log.answers() == "done 612"
-  audit(scenario, log)
+  expect story(log) == "done 612"
 }
 
 test "an orphan with different arguments isn't adopted" {
@@ -174,7 +160,7 @@ test "an orphan with different arguments isn't adopted" {
 }
 
 test "an offer that was repeated as its orphan was adopted doesn't hide another orphan" {
-  log = run(parse("""
+  log = play("""
     nodes web db1 db2
     work report on web
       call scan within 1s
@@ -185,14 +171,14 @@ test "an offer that was repeated as its orphan was adopted doesn't hide another 
     at 0ms job web report within 3s
     at 400ms crash web
     at 410ms restart web
-    """))
+    """)
 
   expect log.when(event => event is :adopted(_)) == "db2.0#1 437, db1.0#1 447"
-  expect log.answers() == "done 514"
+  expect story(log) == "done 514"
 }
 
 test "an offer from a node that has restarted since doesn't hide another orphan" {
-  log = run(parse("""
+  log = play("""
     nodes web db1 db2
     work report on web
       compute 100ms
@@ -206,14 +192,14 @@ test "an offer from a node that has restarted since doesn't hide another orphan"
     at 610ms restart web
     at 650ms crash db1
     at 660ms restart db1
-    """))
+    """)
 
   expect log.when(event => event is :adopted(_)) == "db2.0#1 737"
 }
 
 // The two scans of june are on db2. The later one's grace period ends at 485ms, between the calls.
 test "an orphan's offer isn't used up by a call that adopts its twin" {
-  log = run(parse("""
+  log = play("""
     nodes web db1 db2
     work report on web
       compute 10ms
@@ -226,16 +212,16 @@ test "an orphan's offer isn't used up by a call that adopts its twin" {
     at 10ms job web report within 690ms
     at 105ms crash web
     at 455ms restart web
-    """))
+    """)
 
   expect log.when(event => event is :adopted(_)) == "db2.0#2 482, db2.0#1 492"
-  expect log.answers() == "timed out 1, timed out 6, done 504, done 524"
+  expect story(log) == "timed out 1, timed out 6, done 504, done 524"
 }
 
 // The orphan's offer from 156ms, whose grace period ends at 171ms, arrives after the one from
 // 164ms.
 test "an offer that was overtaken doesn't hide the later one" {
-  log = run(parse("""
+  log = play("""
     nodes web db1 db2
     seed 7
     latency 0ms to 12ms
@@ -248,7 +234,7 @@ test "an offer that was overtaken doesn't hide the later one" {
     at 130ms restart web
     at 156ms crash web
     at 156ms restart web
-    """))
+    """)
 
   expect log.when(event => event is :adopted(request) and request.link.parent.restart == 2)
     == "db2.0#1 190"
@@ -273,7 +259,7 @@ test "the rules hold through random crashes and splits" (
   scenario.timing.grace = grace.length
   for failover in failover_times {
     scenario.timing.failover = failover
-    audit(scenario, run(scenario))
+    _ = run_audited(scenario)
   }
 }
 
@@ -288,10 +274,7 @@ table Grace | length: Duration {
 
 const failover_times: List<Duration?> = [none, 30ms, 120ms]
 
-test "the rules hold in odd scenarios" (seed: Int) {
-  scenario = parse(odd_scenario(seed))
-  audit(scenario, run(scenario))
-}
+test "the rules hold in odd scenarios" (seed: Int) { _ = play(odd_scenario(seed)) }
 
 // The kinds of thing that happened in a run, of those that the observer is meant to see.
 fn sights(log: Trace) -> Set<Text> {
@@ -324,12 +307,7 @@ fn sights(log: Trace) -> Set<Text> {
 test "the first odd scenarios keep the rules, and between them have every kind of trouble" {
   set_time_limit(120s)
   var seen = Set<Text>()
-  for seed in 0..1000 {
-    scenario = parse(odd_scenario(seed))
-    log = run(scenario)
-    audit(scenario, log)
-    seen.add_all(sights(log))
-  }
+  for seed in 0..1000 { seen.add_all(sights(play(odd_scenario(seed)))) }
 
   expect seen == Set.of(
     Ending.all.map(ending => "{ending}") + [
@@ -350,15 +328,13 @@ test "with no faults or loss, a lease that gets no warning makes no orphans" (se
   scenario.actions.retain(((_, action)) => action is :submit(_))
   scenario.conditions.loss = 0
   scenario.timing.lease = renewal_time(scenario) + 1ms
-  expect run(scenario).when(event => event is :orphaned(_, _)) == ""
+  expect run_audited(scenario).when(event => event is :orphaned(_, _)) == ""
 }
 
 test "with no faults or loss, no call is taken for an orphan" (seed: Int) {
   var scenario = parse(generate(Shape { seed, jobs: 3, faults: 0 }))
   scenario.conditions.loss = 0
-  log = run(scenario)
-  audit(scenario, log)
-  expect log.when(event => event is :orphaned(_, _)) == ""
+  expect run_audited(scenario).when(event => event is :orphaned(_, _)) == ""
 }
 
 // How long the work takes if messages take no time, or none if one of its timeouts is too short.
@@ -390,7 +366,7 @@ test "on a perfect network, each job that has enough time is done at the ideal m
     }
   }
 
-  answers = run(scenario).answers()
+  answers = story(run_audited(scenario))
   done = answers.split_text(", ").filter(answer => answer.starts_with("done"))
   expect done.sorted().join(", ") == expected.sorted().join(", ")
 }

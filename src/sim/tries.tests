@@ -1,42 +1,19 @@
 // Runs of work that tries its calls.
 import /src/node/protocol { CallId }
-import ./audit { audit }
 import ./generate { Shape, generate }
 import ./odd_scenarios { odd_scenario, with_tries }
-import ./parse { parse }
+import ./runs { play, story }
 import ./simulation { Trace }
-
-// Runs a scenario before the observer. Its lines may be joined by semicolons.
-fn run(lines: Str) -> Trace {
-  scenario = parse(lines.replace("; ", "\n"))
-  log = simulation.run(scenario)
-  audit(scenario, log)
-  log
-}
-
-// Lists the starts, the failovers, the times that a call went on and the jobs' answers.
-fn Trace.story(self) -> Text {
-  found = @entries.filter_map(((time, entry)) => match entry {
-    :event(:call(id, :started(_))) if id.node != "api" => "{id.node} {time.ms()}"
-    :event(:failover(failover)) => "gave up on {failover.from} {time.ms()}"
-    :event(:call(_, :went_on_without(task))) => "without {task} {time.ms()}"
-    :event(:job(_, :answered(:value(_)))) => "done {time.ms()}"
-    :event(:job(_, :answered(:timed_out))) => "timed out {time.ms()}"
-    else => none
-  })
-
-  found.join(", ")
-}
 
 // The page starts at 2ms. A visit that it asks for then is answered at 206ms.
 fn page_story(steps: Str) -> Text {
-  log = run("""
+  log = play("""
     nodes web api log1 log2; at 0ms job web page within 1s
     work visit on log1 log2; compute 200ms
     work page on api; {steps}
     """)
 
-  log.story()
+  story(log, starts_on: ["log1", "log2"])
 }
 
 // With the long latency, the answer is put on the agenda before the alarm that it ties with.
@@ -81,7 +58,7 @@ test "an orphan waits to be adopted before it tries a call, unless that's given 
 
 test "a tried child fails over, but not once its parent goes on" {
   outage = "failover 100ms; at 0ms crash log1"
-  expect page_story("try visit; {outage}") == "gave up on log1 102, log2 104, done 308"
+  expect page_story("try visit; {outage}") == "log1 to log2 102, log2 104, done 308"
   expect page_story("try visit within 100ms; compute 300ms; {outage}")
     == "without visit() 102, done 304"
 }
@@ -92,10 +69,10 @@ test "a tried child is adopted after its parent's node restarts" {
 }
 
 test "the rules hold in drawn scenarios with tries" (seed: Int, has_failover: Bool) {
-  _ = run(with_tries(odd_scenario(seed, has_failover), seed))
+  _ = play(with_tries(odd_scenario(seed, has_failover), seed))
 
   setting = if has_failover { "failover 100ms" } else { "" }
-  _ = run(with_tries(generate(Shape { seed, jobs: 4, faults: 6 }), seed) + setting)
+  _ = play(with_tries(generate(Shape { seed, jobs: 4, faults: 6 }), seed) + setting)
 }
 
 // The ways in which calls went on in a run.
@@ -131,7 +108,7 @@ test "the first odd scenarios with tries keep the rules, and go on in every way"
   has_failover = each(false, true)
   var seen = Set<Text>()
   for seed in 0..1000 {
-    seen.add_all(sights(run(with_tries(odd_scenario(seed, has_failover), seed))))
+    seen.add_all(sights(play(with_tries(odd_scenario(seed, has_failover), seed))))
   }
 
   expect seen.keys().sorted()
