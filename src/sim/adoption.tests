@@ -1,7 +1,7 @@
 // Checks that no adoption is missed, where the observer only checks that none is wrong. The network
 // here loses nothing from a restart on, and is quick, so a caller knows of all its orphans.
 import random { Rng }
-import /src/node/protocol { CallId, NodeName, Request, Time }
+import /src/node/protocol { CallId, Link, NodeName, Request, Time }
 import ./parse { parse }
 import ./runs { play, run_audited }
 import ./simulation { Trace }
@@ -54,15 +54,22 @@ fn could_adopt(request: Request, held: Request) -> Bool {
 }
 
 // Only a first request is judged. Later ones have to go to the same host, even if it has restarted.
-// When a replica has taken an orphan from a host, other callers can't know it for a time, `doubt`.
-// One that comes for it then may be given another, whose offer is then as misleading.
+// A caller is excused in the two cases where its offers mislead it, which both take a failover:
+// - When a replica has taken an orphan from a host, other callers can't know it for a time,
+//   `doubt`. One that comes for it then may be given another, whose offer is then as misleading.
+// - An offer is used up even by a request that's refused. A restarted node may have sent one, if a
+//   call there was given up on and ran out of lease.
 fn expect_no_missed_adoption(log: Trace, doubt: Duration) {
   var running = Map<CallId, Request>(), doubted_until = Map<NodeName, Time>()
+  var given_up = Set<(Link, NodeName)>(), refused_callers = Set<NodeName>()
   for (now, entry) in log.entries {
+    if entry is :event(:failover(failover)) { given_up.add((failover.link, failover.from)) }
     :event(:call(id, event)) = entry else continue
-
-    // A caller that was given up on may have used up an offer with a request that came too late.
-    if event is :orphaned(:lease_expired, _) and id.node == "api1" and id.restart > 0 { return }
+    if event is :orphaned(:lease_expired, _)
+        and id.restart > 0
+        and given_up.has((running[id].link, id.node)) {
+      refused_callers.add(id.node)
+    }
 
     is_in_doubt = doubted_until.get(id.node) is some(until) and now < until
     if event is :adopted(request)
@@ -70,10 +77,14 @@ fn expect_no_missed_adoption(log: Trace, doubt: Duration) {
       doubted_until[id.node] = now + doubt
     }
 
-    if event is :started(request) and request.sequence == 1 and not is_in_doubt {
-      expect running.filter_map((orphan, held) => {
+    if event is :started(request) and request.sequence == 1 {
+      missed = running.filter_map((orphan, held) => {
         if could_adopt(request, held) { orphan } else { none }
-      }) == []
+      })
+
+      if not is_in_doubt and not refused_callers.has(request.link.parent.node) {
+        expect missed == []
+      }
     }
 
     if event is :started(request) | :adopted(request) { running[id] = request }
