@@ -354,7 +354,7 @@ test "an orphan goes on without a tried call, and is adopted" with scenarios {
   })
 }
 
-test "a tried call that answers in time is useful, and the totals have no new line" with scenarios {
+test "a tried call that answers in time counts as useful in the totals" with scenarios {
   scenario = visit_scenario("compute 10ms; try visit $u within 50ms; call query $u", "compute 20ms")
   with_tool(() => {
     expect run_command("run - --totals", input: scenario) == printed("""
@@ -468,7 +468,7 @@ test "a restarted caller puts off an orphan that has stopped offering itself" wi
   })
 }
 
-test "a restarted caller still goes to such an orphan if no other offer fits" with scenarios {
+test "a restarted caller still follows a stale offer if no other fits" with scenarios {
   scenario = """
     nodes web api db1 db2
     work page $u on api
@@ -569,7 +569,7 @@ test "with no warning, a replacement adopts, even if an acknowledgment is lost" 
   with_tool(() => expect_adoption_or_warning(draw_outage(seed)))
 }
 
-test "the same holds in the first outages" with scenarios {
+test "with no warning, a replacement adopts, in the first outages" with scenarios {
   set_time_limit(120s)
   with_tool(() => {
     for seed in 0..100 { expect_adoption_or_warning(draw_outage(seed)) }
@@ -622,7 +622,7 @@ test "with no warning, a restarted caller adopts" (seed: Int) with scenarios {
   with_tool(() => expect_adoption_or_warning(draw_restart(seed)))
 }
 
-test "the same holds in the first restarts" with scenarios {
+test "with no warning, a restarted caller adopts, in the first restarts" with scenarios {
   set_time_limit(120s)
   with_tool(() => {
     for seed in 0..100 { expect_adoption_or_warning(draw_restart(seed)) }

@@ -89,7 +89,7 @@ test "a silent host is skipped for ten failover times, and the turn goes on from
   expect placement.next_hosts(3, 1600ms) == "db3 db1 db2"
 }
 
-test "a message from a silent host ends that, even if it comes as the caller gives up" {
+test "a host isn't skipped once it's heard from, even if that's just as the caller gives up" {
   var placement = Placement()
   (heard_at, expected) = each((99ms, "db2"), (100ms, "db1"))
   placement.hear_from("db1", heard_at)

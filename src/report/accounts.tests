@@ -31,7 +31,7 @@ test "an adoption at 175ms saves all that the tree had done, including a child t
     == Totals { done_ms: 530, useful_ms: 530, saved_ms: 10 + 20 + 165, wasted_ms: 0 }
 }
 
-test "with no grace period, the same crash wastes that work" {
+test "with no grace period, a caller's crash wastes all that its tree had done" {
   expect Totals.of(after("grace 0s; at 110ms crash web; at 150ms restart web"))
     == Totals { done_ms: 700, useful_ms: 530, saved_ms: 0, wasted_ms: 10 + 20 + 140 }
 }

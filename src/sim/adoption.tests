@@ -133,11 +133,13 @@ fn twins_scenario(seed: Int) -> Text {
   text
 }
 
-test "nor does it when the grace periods of identical orphans end at different times" (seed: Int) {
+test "no adoption is missed when identical orphans' grace periods end at different times" (
+  seed: Int,
+) {
   check_adoptions(twins_scenario(seed))
 }
 
-test "the same holds for the first identical orphans" {
+test "no adoption is missed as identical orphans' grace periods end, in the first scenarios" {
   set_time_limit(120s)
   for seed in 0..500 { check_adoptions(twins_scenario(seed)) }
 }
@@ -167,11 +169,11 @@ fn rivals_scenario(seed: Int) -> Text {
   text
 }
 
-test "nor does it for the offer of an orphan that a replica took long ago" (seed: Int) {
+test "no adoption is missed for the offer of an orphan that a replica took long ago" (seed: Int) {
   check_adoptions(rivals_scenario(seed))
 }
 
-test "the same holds for the first rivals" {
+test "no adoption is missed for an orphan that a replica took, in the first scenarios" {
   set_time_limit(120s)
   for seed in 0..300 { check_adoptions(rivals_scenario(seed)) }
 }
@@ -233,7 +235,7 @@ test "a node knows of its orphans by the time that it starts, however long it wa
   check_downtime(seed, is_replacement)
 }
 
-test "the same holds in the first downtimes" {
+test "a node knows of its orphans by the time that it starts, in the first downtimes" {
   set_time_limit(120s)
   is_replacement = each(false, true)
   for seed in 0..500 { check_downtime(seed, is_replacement) }

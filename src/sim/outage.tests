@@ -96,7 +96,7 @@ test "in an outage, callers give up in time, no adoption is missed and every job
   check_outage(seed)
 }
 
-test "the same holds in the first outages" {
+test "in the first outages, callers give up in time, no adoption is missed and every job is done" {
   set_time_limit(120s)
   for seed in 0..200 { check_outage(seed) }
 }
