@@ -2,7 +2,6 @@
 // adoption are with the rest of their subject in src/sim, and use the helpers here.
 import server/scenarios { CommandResult, run_command, start_command, write_file }
 import ./sim/runs { as_lines }
-import ./sim/warnings { adoption_warning }
 
 const restart_example: [u8] = embed "../examples/restart.txt"
 const middle_example: [u8] = embed "../examples/middle.txt"
@@ -142,31 +141,6 @@ test "a failover time has to be above the heartbeat" with scenarios {
   })
 }
 
-test "a job fails over, and later ones skip its host for ten failover times" with scenarios {
-  scenario = """
-    {page_work}
-    failover 150ms
-    at 0ms job web page ann within 2s
-    at 10ms job web page bob within 2s
-    at 110ms crash api1
-    at 600ms job web page cat within 2s
-    at 610ms job web page dan within 2s
-    at 2s job web page eve within 2s
-    """
-
-  with_tool(() => {
-    expect run_brief(scenario) == printed("""
-      Job 1: page(ann) on web, done at 438ms with result 184d9036
-          254ms  web.0#1 gave up on api1 for page(ann), and called api2
-      Job 2: page(bob) on web, done at 448ms with result 9c36801f
-      Job 3: page(cat) on web, done at 1038ms with result 753c1f88
-      Job 4: page(dan) on web, done at 1048ms with result 9f352fb1
-      Job 5: page(eve) on web, done at 2588ms with result 5da23f25
-         2150ms  web.0#5 gave up on api1 for page(eve), and called api2
-      """)
-  })
-}
-
 test "--failover overrides the line, and a host that's heard from isn't skipped" with scenarios {
   scenario = """
     {page_work}
@@ -186,95 +160,6 @@ test "--failover overrides the line, and a host that's heard from isn't skipped"
       Job 2: page(bob) on web, done at 1438ms with result 9c36801f
       Job 3: page(cat) on web, done at 1942ms with result 753c1f88
          1504ms  web.0#3 gave up on api1 for page(cat), and called api2
-      """)
-  })
-}
-
-test "a job that's cut off comes round to its first host" with scenarios {
-  scenario = """
-    {page_work}
-    failover 120ms
-    at 0ms job web page ann within 2s
-    at 110ms split web
-    at 330ms heal
-    """
-
-  with_tool(() => {
-    outcome = run_brief(scenario)
-    expect outcome.stderr == adoption_warning(127)
-    expect CommandResult { ..outcome, stderr: "" } == printed("""
-      Job 1: page(ann) on web, done at 438ms with result 184d9036
-          224ms  web.0#1 gave up on api1 for page(ann), and called api2
-          344ms  web.0#1 gave up on api2 for page(ann), and called api1
-      """)
-  })
-}
-
-test "a call that fails over keeps its arguments and its deadline" with scenarios {
-  scenario = """
-    nodes web api db1 db2 disk
-    failover 150ms
-    work quote on api
-      compute 20ms
-      call rates $now within 500ms
-    work rates $time on db1 db2
-      compute 400ms
-    work save on disk
-      compute 50ms
-    at 0ms job web quote within 2s
-    at 110ms crash db1
-    at 110ms crash disk
-    at 200ms job web save within 1s
-    """
-
-  with_tool(() => {
-    expect run_brief(scenario) == printed("""
-      Job 1: quote() on web, timed out at 524ms
-          256ms  api.0#1 gave up on db1 for rates(22ms), and called db2
-      Job 2: save() on web, timed out at 1200ms
-      """)
-  })
-}
-
-test "a call waits until it's adopted to fail over" with scenarios {
-  scenario = """
-    nodes web api db1 db2
-    failover 150ms
-    work report on api
-      call scan
-    work scan on db1 db2
-      compute 400ms
-    at 0ms job web report within 2s
-    at 110ms crash web
-    at 110ms crash db1
-    at 340ms restart web
-    """
-
-  with_tool(() => {
-    expect run_brief(scenario) == printed("""
-      Job 1: report() on web, done at 923ms with result d1009ecb
-          517ms  api.0#1 gave up on db1 for scan(), and called db2
-      """)
-  })
-}
-
-test "a hasty failover ignores the old host's result, and gets a warning" with scenarios {
-  scenario = """
-    nodes web db1 db2
-    failover 40ms
-    work scan on db1 db2
-      compute 180ms
-    at 0ms job web scan within 2s
-    at 110ms split db1
-    at 160ms heal
-    """
-
-  with_tool(() => {
-    hasty = run_brief(scenario)
-    expect hasty.stderr.contains("warning")
-    expect CommandResult { ..hasty, stderr: "" } == printed("""
-      Job 1: scan() on web, done at 328ms with result f0cb074b
-          144ms  web.0#1 gave up on db1 for scan(), and called db2
       """)
   })
 }

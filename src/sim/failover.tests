@@ -1,18 +1,19 @@
 // Runs of callers that give up on their hosts.
+import server/scenarios { CommandResult }
+import /src/main { page_work, printed, run_brief, with_tool }
 import /src/node/protocol { CallId }
 import ./odd_scenarios { odd_scenario }
 import ./parse { parse }
 import ./runs { play, run_audited, story }
 import ./simulation { Trace }
-import ./warnings { acknowledgment_time, renewal_time }
+import ./warnings { acknowledgment_time, adoption_warning, renewal_time }
 
 const scans = "nodes web api db1 db2 db3; work scan on db1 db2; compute 400ms"
 const scan_job = "{scans}; at 0ms job web scan within 2s"
+const scan_call = "{scans}; work report on web; call scan; at 0ms job web report within 2s"
 
 // The caller is a job, or a call that runs on the job's node and so keeps the same time.
-fn scan_for_either_caller() -> Text {
-  each(scan_job, "{scans}; work report on web; call scan; at 0ms job web report within 2s")
-}
+fn scan_for_either_caller() -> Text { each(scan_job, scan_call) }
 
 test "a caller gives up one failover time after its last acknowledgment, or its first request" {
   caller = scan_for_either_caller()
@@ -50,30 +51,83 @@ test "an acknowledgment or a result that arrives exactly at the failover time is
     == "done {2 * latency}"
 }
 
-test "the old call's result is ignored, and it isn't released" {
-  log = play("""
-    {scan_for_either_caller().replace("400ms", "180ms")}
-    failover 40ms; at 110ms split db1; at 160ms heal
-    """)
+test "the old call's result is ignored, and it isn't released" with scenarios {
+  (caller, caller_id, answer) = each(
+    (scan_job, "web.0#1", "scan() on web, done at 328ms with result f0cb074b"),
+    (scan_call, "web.0#2", "report() on web, done at 328ms with result d1009ecb"),
+  )
 
-  expect story(log) == "db1 to db2 144, done 328"
-  expect log.entries.any(((time, entry)) => {
+  scenario = "{caller.replace("400ms", "180ms")}; failover 40ms; at 110ms split db1; at 160ms heal"
+  expect play(scenario).entries.any(((time, entry)) => {
     time == 200ms and entry is :event(:call(id, :orphaned(:lease_expired, _))) and id.node == "db1"
+  })
+
+  with_tool(() => {
+    hasty = run_brief(scenario)
+    expect hasty.stderr.contains("warning")
+    expect CommandResult { ..hasty, stderr: "" } == printed("""
+      Job 1: {answer}
+          144ms  {caller_id} gave up on db1 for scan(), and called db2
+      """)
   })
 }
 
-test "a caller that comes round to a host again takes its orphan back" {
-  log = play("{scan_for_either_caller()}; failover 120ms; at 110ms split web; at 330ms heal")
-  expect story(log) == "db1 to db2 224, db2 to db1 344, done 404"
+test "a caller that comes round to a host again takes back its orphan, and any tree below it"
+    with scenarios {
+  cut_off = "failover 120ms; at 110ms split web; at 330ms heal"
+  expect story(play("{scan_for_either_caller()}; {cut_off}"))
+    == "db1 to db2 224, db2 to db1 344, done 404"
+
+  with_tool(() => {
+    tree = run_brief("{page_work}; at 0ms job web page ann within 2s; {cut_off}")
+    expect tree.stderr == adoption_warning(127)
+    expect CommandResult { ..tree, stderr: "" } == printed("""
+      Job 1: page(ann) on web, done at 438ms with result 184d9036
+          224ms  web.0#1 gave up on api1 for page(ann), and called api2
+          344ms  web.0#1 gave up on api2 for page(ann), and called api1
+      """)
+  })
 }
 
-test "an orphan doesn't fail over, and counts afresh from its adoption" {
-  log = play("""
+test "a call that fails over keeps its arguments and its deadline" with scenarios {
+  scenario = """
+    nodes web api db1 db2 disk
+    failover 150ms
+    work quote on api
+      compute 20ms
+      call rates $now within 500ms
+    work rates $time on db1 db2
+      compute 400ms
+    work save on disk
+      compute 50ms
+    at 0ms job web quote within 2s
+    at 110ms crash db1
+    at 110ms crash disk
+    at 200ms job web save within 1s
+    """
+
+  with_tool(() => {
+    expect run_brief(scenario) == printed("""
+      Job 1: quote() on web, timed out at 524ms
+          256ms  api.0#1 gave up on db1 for rates(22ms), and called db2
+      Job 2: save() on web, timed out at 1200ms
+      """)
+  })
+}
+
+test "an orphan doesn't fail over, and counts afresh from its adoption" with scenarios {
+  scenario = """
     {scans}; failover 150ms; work report on api; call scan; at 0ms job web report within 2s
     at 110ms crash web; at 110ms crash db1; at 340ms restart web
-    """)
+    """
 
-  expect story(log) == "db1 to db2 517, done 923"
+  _ = play(scenario)
+  with_tool(() => {
+    expect run_brief(scenario) == printed("""
+      Job 1: report() on web, done at 923ms with result d1009ecb
+          517ms  api.0#1 gave up on db1 for scan(), and called db2
+      """)
+  })
 }
 
 // The page is due to give up at 256ms, and the news takes 2ms.
@@ -86,6 +140,31 @@ test "a caller may still give up in the millisecond in which news of a restart o
     """)
 
   expect story(log) == expected
+}
+
+test "a job fails over, and later ones skip its host for ten failover times" with scenarios {
+  scenario = """
+    {page_work}
+    failover 150ms
+    at 0ms job web page ann within 2s
+    at 10ms job web page bob within 2s
+    at 110ms crash api1
+    at 600ms job web page cat within 2s
+    at 610ms job web page dan within 2s
+    at 2s job web page eve within 2s
+    """
+
+  with_tool(() => {
+    expect run_brief(scenario) == printed("""
+      Job 1: page(ann) on web, done at 438ms with result 184d9036
+          254ms  web.0#1 gave up on api1 for page(ann), and called api2
+      Job 2: page(bob) on web, done at 448ms with result 9c36801f
+      Job 3: page(cat) on web, done at 1038ms with result 753c1f88
+      Job 4: page(dan) on web, done at 1048ms with result 9f352fb1
+      Job 5: page(eve) on web, done at 2588ms with result 5da23f25
+         2150ms  web.0#5 gave up on api1 for page(eve), and called api2
+      """)
+  })
 }
 
 test "later jobs skip the silent host until it's heard from, but a failover doesn't" {
