@@ -1,9 +1,98 @@
 // Runs of work that tries its calls.
+import server/scenarios { CommandResult, run_command }
+import /src/main { printed, run_brief, with_tool }
 import /src/node/protocol { CallId }
 import ./generate { Shape, generate }
 import ./odd_scenarios { odd_scenario, with_tries }
-import ./runs { play, story }
+import ./runs { as_lines, play, story }
 import ./simulation { Trace }
+
+// A job for a page that has these steps.
+fn visit_scenario(steps: Str, visit: Str = "compute 200ms") -> Text {
+  as_lines("""
+    nodes web api db log
+    work page $u on api; {steps}
+    work visit $u on log; {visit}
+    work query $u on db; compute 100ms
+    at 0ms job web page ann within 1s
+    """)
+}
+
+fn page_answer(answer: Str) -> CommandResult { printed("Job 1: page(ann) on web, {answer}") }
+
+test "a page goes on without a tried call that times out, and says so" with scenarios {
+  slow = visit_scenario("compute 10ms; try visit $u within 50ms; wait; compute 10ms")
+  beside = visit_scenario("try visit $u within 50ms; call query $u; try visit $u within 0ms")
+  deep = visit_scenario("try visit $u; wait; compute 10ms", "call query $u within 30ms")
+  with_tool(() => {
+    expect run_brief(slow) == page_answer("done at 74ms with result 0443af00")
+    expect run_brief(beside) == page_answer("done at 108ms with result 184d9036")
+    expect run_brief(deep) == page_answer("done at 48ms with result 0443af00")
+    expect run_command("run -", input: slow).stdout.contains(" 62ms  went on without visit(ann)\n")
+  })
+}
+
+test "a page that tries a call still times out for its own deadline, or another call"
+    with scenarios {
+  hurried = visit_scenario("try visit $u").replace("within 1s", "within 150ms")
+  needy = visit_scenario("try visit $u within 20ms; call query $u within 60ms")
+  with_tool(() => {
+    expect run_brief(hurried) == page_answer("timed out at 150ms")
+    expect run_brief(needy) == page_answer("timed out at 64ms")
+  })
+}
+
+test "an orphan goes on without a tried call, and is adopted" with scenarios {
+  scenario = visit_scenario("try visit $u within 150ms; wait; compute 200ms", "compute 500ms")
+  with_tool(() => {
+    expect run_brief("{scenario}; at 30ms crash web; at 200ms restart web")
+      == page_answer("done at 354ms with result 0443af00")
+  })
+}
+
+test "a tried call that answers in time counts as useful in the totals" with scenarios {
+  scenario = visit_scenario("compute 10ms; try visit $u within 50ms; call query $u", "compute 20ms")
+  with_tool(() => {
+    expect run_command("run - --totals", input: scenario) == printed("""
+      Jobs                           1
+        done                         1
+        timed out                    0
+        unanswered                   0
+      Calls                          3
+        never orphaned               3
+        orphaned and adopted         0
+        orphaned and stopped         0
+      Messages                      21
+      Work                       130ms
+        useful                   130ms
+          saved by adoption        0ms
+        wasted                     0ms
+          lost in a crash          0ms
+          canceled as an orphan    0ms
+          timed out                0ms
+          no longer wanted         0ms
+      """)
+  })
+}
+
+// The second job finds log down. The first one's visit is answered, unless the crash is at 10ms.
+test "a page has the same result whether or not its tried call answers" with scenarios {
+  scenario = visit_scenario("try visit $u within 50ms; call query $u", "compute {each(10, 20)}ms")
+  later = "at {each(10, 200)}ms crash log; at 300ms job web page ann within 1s"
+  with_tool(() => {
+    expect run_brief("{scenario}; {later}") == printed("""
+      Job 1: page(ann) on web, done at 108ms with result 184d9036
+      Job 2: page(ann) on web, done at 408ms with result 184d9036
+      """)
+  })
+}
+
+test "a tried call of unknown work is a mistake" with scenarios {
+  with_tool(() => {
+    expect run_brief(visit_scenario("try vist $u within 50ms"))
+      == CommandResult { exit_code: 1, stderr: "orphans: line 3: there's no work named `vist`\n" }
+  })
+}
 
 // The page starts at 2ms. A visit that it asks for then is answered at 206ms.
 fn page_story(steps: Str) -> Text {
