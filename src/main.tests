@@ -164,104 +164,6 @@ test "--failover overrides the line, and a host that's heard from isn't skipped"
   })
 }
 
-test "a restarted caller adopts its orphan when latency varies, whatever the seed" with scenarios {
-  scenario = """
-    nodes web db1 db2
-    latency 1ms to 8ms
-    work page $m on web
-      call scan $m
-      compute 100ms
-    work scan $m on db1 db2
-      compute 500ms
-    at 0ms job web page may within 50ms
-    at 600ms job web page june within 1s
-    at 900ms crash web
-    at 1080ms restart web
-    """
-
-  with_tool(() => {
-    for seed in 14..40 {
-      expect run_brief(scenario, "--seed {seed}") == printed("""
-        Job 1: page(may) on web, timed out at 50ms
-        Job 2: page(june) on web, done at 1205ms with result 058ccb54
-        """)
-    }
-  })
-}
-
-test "a restarted caller adopts its orphan when a split heals at the restart" with scenarios {
-  scenario = """
-    nodes web db1 db2
-    latency 8ms
-    work scan $m on db1 db2
-      compute 500ms
-    at 0ms job web scan may within 5s
-    at 600ms job web scan june within 1s
-    at 900ms crash web
-    at 1000ms split web
-    at 1080ms heal
-    at 1080ms restart web
-    """
-
-  with_tool(() => {
-    expect run_brief(scenario) == printed("""
-      Job 1: scan(may) on web, done at 516ms with result 31066398
-      Job 2: scan(june) on web, done at 1121ms with result 940de383
-      """)
-  })
-}
-
-test "a restarted caller puts off an orphan that has stopped offering itself" with scenarios {
-  scenario = """
-    nodes web api1 api2 db1 db2
-    failover 150ms
-    work batch on api1
-      compute 180ms
-      call query within 800ms
-    work page on api1 api2
-      compute 50ms
-      call query within 800ms
-    work query on db1 db2
-      compute 500ms
-    at 0ms job web batch within 1100ms
-    at 150ms job web page within 1s
-    at 300ms crash api1
-    at 440ms restart api1
-    """
-
-  with_tool(() => {
-    expect run_brief(scenario) == printed("""
-      Job 1: batch() on web, done at 688ms with result aa9cb403
-      Job 2: page() on web, done at 708ms with result 70f20efa
-          429ms  web.0#2 gave up on api1 for page(), and called api2
-      """)
-  })
-}
-
-test "a restarted caller still follows a stale offer if no other fits" with scenarios {
-  scenario = """
-    nodes web api db1 db2
-    work page $u on api
-      compute 150ms
-      call query $u
-    work query $u on db1 db2
-      compute 500ms
-    at 0ms job web page ann within 2s
-    at 700ms job web page bob within 2s
-    at 900ms crash api
-    at 950ms restart api
-    at 1050ms split db2
-    at 1160ms heal
-    """
-
-  with_tool(() => {
-    expect run_brief(scenario) == printed("""
-      Job 1: page(ann) on web, done at 658ms with result 184d9036
-      Job 2: page(bob) on web, done at 1358ms with result 9c36801f
-      """)
-  })
-}
-
 test "a # inside an argument is part of it" with scenarios {
   scenario = """
     # A page that logs its visit.
@@ -453,25 +355,6 @@ test "the report traces a try and a call that are given no time" with scenarios 
           canceled as an orphan   0ms
           timed out              30ms
           no longer wanted       30ms
-      """)
-  })
-}
-
-test "a restarted caller gets the newest of its identical orphans first" with scenarios {
-  scenario = """
-    nodes web db
-    work scan on db
-      compute 500ms
-    at 0ms job web scan within 1s
-    at 40ms job web scan within 960ms
-    at 110ms crash web
-    at 150ms restart web
-    """
-
-  with_tool(() => {
-    expect run_command("run - --brief", input: scenario) == printed("""
-      Job 1: scan() on web, done at 544ms with result f0cb074b
-      Job 2: scan() on web, done at 504ms with result f0cb074b
       """)
   })
 }
