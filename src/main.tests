@@ -44,6 +44,8 @@ fn total(arguments: Str, label: Str) -> Text {
   row.trim().trim_prefix(label).trim()
 }
 
+// The examples.
+
 test "the examples save and waste what their comments say" with scenarios {
   with_tool(() => {
     expect total("restart", "saved by adoption") == "475ms" and total("restart", "wasted") == "0ms"
@@ -73,6 +75,8 @@ test "a crash changes a result only through $now" with scenarios {
   })
 }
 
+// Options.
+
 test "options replace the scenario's grace period and seed" with scenarios {
   with_tool(() => {
     expect total("restart --grace 0s", "saved by adoption") == "0ms"
@@ -82,12 +86,117 @@ test "options replace the scenario's grace period and seed" with scenarios {
   })
 }
 
-test "a generated scenario can be run" with scenarios {
+test "a seed decides a run on a poor network" with scenarios {
+  scenario = """
+    nodes web api1 api2 db1 db2
+    latency 1ms to 8ms
+    loss 10%
+    duplicates 10%
+    failover 150ms
+    work page $u on api1 api2
+      compute 20ms
+      call query $u
+      call query $u
+    work query $u on db1 db2
+      compute 900ms
+    at 0ms job web page ann within 3s
+    at 10ms job web page ann within 3s
+    at 20ms job web page ann within 3s
+    at 110ms crash api1
+    at 400ms restart api1
+    at 500ms crash web
+    at 560ms restart web
+    """
+
   with_tool(() => {
-    write_file("random", run_command("generate --seed 3 --jobs 5").stdout)
-    expect total("random", "Jobs") == "5"
-    expect run_command("generate --nodes 1").exit_code == 2
-    expect run_command("generate --jobs 92337203685477580").exit_code == 2
+    expect run_command("run - --totals --seed 3", input: scenario) == printed("""
+      Jobs                             3
+        done                           3
+        timed out                      0
+        unanswered                     0
+      Calls                           14
+        never orphaned                 5
+        orphaned and adopted           6
+        orphaned and stopped           3
+      Failovers                        2
+      Messages                     1,033
+      Work                       7,195ms
+        useful                   5,460ms
+          saved by adoption      2,214ms
+        wasted                   1,735ms
+          lost in a crash           40ms
+          canceled as an orphan  1,695ms
+          timed out                  0ms
+          no longer wanted           0ms
+      """)
+  })
+}
+
+test "--brief prints a line for each job, and can't go with --totals" with scenarios {
+  jobs = "at 0ms job web page ann within 2s; at 10ms job web page bob within 2s"
+  with_tool(() => {
+    expect run_brief("{page_work}; {jobs}; at 110ms crash api1") == printed("""
+      Job 1: page(ann) on web, timed out at 2000ms
+      Job 2: page(bob) on web, done at 448ms with result 9c36801f
+      """)
+
+    refusal = run_brief(page_work, "--totals")
+    expect refusal.exit_code == 2 and refusal.stdout == ""
+    expect refusal.stderr.contains("--brief and --totals can't be used together")
+  })
+}
+
+test "--failover overrides the line, and a host that's heard from isn't skipped" with scenarios {
+  scenario = """
+    {page_work}
+    failover 150ms
+    at 0ms job web page ann within 2s
+    at 110ms crash api1
+    at 1s job web page bob within 2s
+    at 1100ms restart api1
+    at 1200ms job web page cat within 2s
+    at 1310ms crash api1
+    """
+
+  with_tool(() => {
+    expect run_brief(scenario, "--failover 200ms --grace 0s") == printed("""
+      Job 1: page(ann) on web, done at 742ms with result 184d9036
+          304ms  web.0#1 gave up on api1 for page(ann), and called api2
+      Job 2: page(bob) on web, done at 1438ms with result 9c36801f
+      Job 3: page(cat) on web, done at 1942ms with result 753c1f88
+         1504ms  web.0#3 gave up on api1 for page(cat), and called api2
+      """)
+  })
+}
+
+test "a failover time has to be above the heartbeat" with scenarios {
+  refusal = "the failover time (25ms) has to be above the heartbeat (25ms)\n"
+  with_tool(() => {
+    expect run_brief("{page_work}; failover 25ms", each("", "--failover 1s"))
+      == CommandResult { exit_code: 1, stderr: "orphans: line 9: {refusal}" }
+    expect run_brief("{page_work}; failover 1s", "--failover 25ms")
+      == CommandResult { exit_code: 2, stderr: "orphans: {refusal}" }
+    expect run_brief(page_work, "--failover 26ms").exit_code == 0
+    expect run_brief(page_work, "--failover 100500us").exit_code == 2
+  })
+}
+
+// Input, failures and exit codes.
+
+test "a # inside an argument is part of it" with scenarios {
+  scenario = """
+    # A page that logs its visit.
+    nodes web api log
+    work page $order on api #a comment
+      try visit /a#top within 50ms # another
+    work visit $u on log
+      compute 2s
+    at 0ms job web page order#17 within 1s
+    """
+
+  with_tool(() => {
+    expect run_brief(scenario)
+      == printed("Job 1: page(order#17) on web, done at 54ms with result 00f60d8e")
   })
 }
 
@@ -115,71 +224,67 @@ test "a reader that goes away ends the tool with 141" with scenarios {
   })
 }
 
-test "--brief prints a line for each job, and can't go with --totals" with scenarios {
-  jobs = "at 0ms job web page ann within 2s; at 10ms job web page bob within 2s"
+// Generated scenarios.
+
+test "a generated scenario can be run" with scenarios {
   with_tool(() => {
-    expect run_brief("{page_work}; {jobs}; at 110ms crash api1") == printed("""
-      Job 1: page(ann) on web, timed out at 2000ms
-      Job 2: page(bob) on web, done at 448ms with result 9c36801f
+    write_file("random", run_command("generate --seed 3 --jobs 5").stdout)
+    expect total("random", "Jobs") == "5"
+    expect run_command("generate --nodes 1").exit_code == 2
+    expect run_command("generate --jobs 92337203685477580").exit_code == 2
+  })
+}
+
+test "a seed decides a generated scenario" with scenarios {
+  with_tool(() => {
+    expect run_command("generate --seed 7 --nodes 3 --jobs 2 --faults 2") == printed("""
+      nodes n1 n2 n3
+      seed 7
+      latency 1ms to 8ms
+      loss 2%
+      duplicates 2%
+
+      work report $key on n3 n2
+        compute 36ms
+        call invoice $key
+        wait
+        compute 19ms
+        call scan $key
+
+      work invoice $key on n3 n2
+        compute 49ms
+        call search $key within 720ms
+
+      work search $key on n3 n2
+        compute 93ms
+        call price $now
+
+      work price $key on n1 n2
+        compute 134ms
+        call scan $key
+        call fetch $key
+        wait
+        compute 25ms
+
+      work scan $key on n1 n3
+        compute 19ms
+        call fetch $key
+        call fetch $key
+
+      work fetch $key on n3 n2
+        compute 128ms
+
+      at 0ms job n3 search acme within 3s
+      at 100ms job n3 search birch within 4s
+      at 100ms crash n2
+      at 569ms restart n2
+      at 200ms crash n3
+      at 548ms restart n3
       """)
-
-    refusal = run_brief(page_work, "--totals")
-    expect refusal.exit_code == 2 and refusal.stdout == ""
-    expect refusal.stderr.contains("--brief and --totals can't be used together")
   })
 }
 
-test "a failover time has to be above the heartbeat" with scenarios {
-  refusal = "the failover time (25ms) has to be above the heartbeat (25ms)\n"
-  with_tool(() => {
-    expect run_brief("{page_work}; failover 25ms", each("", "--failover 1s"))
-      == CommandResult { exit_code: 1, stderr: "orphans: line 9: {refusal}" }
-    expect run_brief("{page_work}; failover 1s", "--failover 25ms")
-      == CommandResult { exit_code: 2, stderr: "orphans: {refusal}" }
-    expect run_brief(page_work, "--failover 26ms").exit_code == 0
-    expect run_brief(page_work, "--failover 100500us").exit_code == 2
-  })
-}
-
-test "--failover overrides the line, and a host that's heard from isn't skipped" with scenarios {
-  scenario = """
-    {page_work}
-    failover 150ms
-    at 0ms job web page ann within 2s
-    at 110ms crash api1
-    at 1s job web page bob within 2s
-    at 1100ms restart api1
-    at 1200ms job web page cat within 2s
-    at 1310ms crash api1
-    """
-
-  with_tool(() => {
-    expect run_brief(scenario, "--failover 200ms --grace 0s") == printed("""
-      Job 1: page(ann) on web, done at 742ms with result 184d9036
-          304ms  web.0#1 gave up on api1 for page(ann), and called api2
-      Job 2: page(bob) on web, done at 1438ms with result 9c36801f
-      Job 3: page(cat) on web, done at 1942ms with result 753c1f88
-         1504ms  web.0#3 gave up on api1 for page(cat), and called api2
-      """)
-  })
-}
-
-test "a # inside an argument is part of it" with scenarios {
-  scenario = """
-    # A page that logs its visit.
-    nodes web api log
-    work page $order on api #a comment
-      try visit /a#top within 50ms # another
-    work visit $u on log
-      compute 2s
-    at 0ms job web page order#17 within 1s
-    """
-
-  with_tool(() => {
-    expect run_brief(scenario)
-      == printed("Job 1: page(order#17) on web, done at 54ms with result 00f60d8e")
-  })
-}
+// Whole reports.
 
 test "the report traces a child that's adopted beside one that's canceled" with scenarios {
   scenario = """
@@ -355,101 +460,6 @@ test "the report traces a try and a call that are given no time" with scenarios 
           canceled as an orphan   0ms
           timed out              30ms
           no longer wanted       30ms
-      """)
-  })
-}
-
-test "a seed decides a run on a poor network" with scenarios {
-  scenario = """
-    nodes web api1 api2 db1 db2
-    latency 1ms to 8ms
-    loss 10%
-    duplicates 10%
-    failover 150ms
-    work page $u on api1 api2
-      compute 20ms
-      call query $u
-      call query $u
-    work query $u on db1 db2
-      compute 900ms
-    at 0ms job web page ann within 3s
-    at 10ms job web page ann within 3s
-    at 20ms job web page ann within 3s
-    at 110ms crash api1
-    at 400ms restart api1
-    at 500ms crash web
-    at 560ms restart web
-    """
-
-  with_tool(() => {
-    expect run_command("run - --totals --seed 3", input: scenario) == printed("""
-      Jobs                             3
-        done                           3
-        timed out                      0
-        unanswered                     0
-      Calls                           14
-        never orphaned                 5
-        orphaned and adopted           6
-        orphaned and stopped           3
-      Failovers                        2
-      Messages                     1,033
-      Work                       7,195ms
-        useful                   5,460ms
-          saved by adoption      2,214ms
-        wasted                   1,735ms
-          lost in a crash           40ms
-          canceled as an orphan  1,695ms
-          timed out                  0ms
-          no longer wanted           0ms
-      """)
-  })
-}
-
-test "a seed decides a generated scenario" with scenarios {
-  with_tool(() => {
-    expect run_command("generate --seed 7 --nodes 3 --jobs 2 --faults 2") == printed("""
-      nodes n1 n2 n3
-      seed 7
-      latency 1ms to 8ms
-      loss 2%
-      duplicates 2%
-
-      work report $key on n3 n2
-        compute 36ms
-        call invoice $key
-        wait
-        compute 19ms
-        call scan $key
-
-      work invoice $key on n3 n2
-        compute 49ms
-        call search $key within 720ms
-
-      work search $key on n3 n2
-        compute 93ms
-        call price $now
-
-      work price $key on n1 n2
-        compute 134ms
-        call scan $key
-        call fetch $key
-        wait
-        compute 25ms
-
-      work scan $key on n1 n3
-        compute 19ms
-        call fetch $key
-        call fetch $key
-
-      work fetch $key on n3 n2
-        compute 128ms
-
-      at 0ms job n3 search acme within 3s
-      at 100ms job n3 search birch within 4s
-      at 100ms crash n2
-      at 569ms restart n2
-      at 200ms crash n3
-      at 548ms restart n3
       """)
   })
 }
