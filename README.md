@@ -11,6 +11,7 @@ traces each call tree, and totals the work that was saved and wasted.
     tmp/main run examples/middle.txt                        # one child is adopted, one canceled
     tmp/main run examples/split.txt --seed 2                # a crash that nobody hears of
     tmp/main run examples/outage.txt --brief                # a job fails over, and keeps its query
+    tmp/main run examples/try.txt                           # a page goes on without a call
     tmp/main generate --seed 7 --jobs 100 --faults 40 | tmp/main run - --totals
 
 The exit code is 1 for a mistake in the scenario, 2 for a wrong option or a file that can't be read,

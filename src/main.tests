@@ -7,6 +7,7 @@ const restart_example: [u8] = embed "../examples/restart.txt"
 const middle_example: [u8] = embed "../examples/middle.txt"
 const split_example: [u8] = embed "../examples/split.txt"
 const outage_example: [u8] = embed "../examples/outage.txt"
+const try_example: [u8] = embed "../examples/try.txt"
 
 pub fn with_tool(scene: fn()) {
   scenarios.run(main, autostart: false, () => {
@@ -14,6 +15,7 @@ pub fn with_tool(scene: fn()) {
     write_file("middle", middle_example)
     write_file("split", split_example)
     write_file("outage", outage_example)
+    write_file("try", try_example)
     scene()
   })
 }
@@ -55,6 +57,16 @@ test "the examples save and waste what their comments say" with scenarios {
     expect total("split", "orphaned and stopped") == "2"
     expect total("outage", "done") == "5" and total("outage", "Failovers") == "1"
     expect total("outage", "saved by adoption") == "254ms" and total("outage", "wasted") == "20ms"
+  })
+}
+
+test "the example of a try goes on without its visit, and has the same result" with scenarios {
+  with_tool(() => {
+    expect run_command("run try").stdout.contains(" 352ms  went on without visit(ann)\n")
+    expect run_command("run try --brief") == printed("""
+      Job 1: page(ann) on web, done at 38ms with result 184d9036
+      Job 2: page(ann) on web, done at 354ms with result 184d9036
+      """)
   })
 }
 
