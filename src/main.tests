@@ -3,6 +3,8 @@
 import server/scenarios { CommandResult, run_command, start_command, write_file }
 import ./sim/runs { as_lines }
 
+const readme: [u8] = embed "../README.md"
+const first_example: [u8] = embed "../examples/first.txt"
 const restart_example: [u8] = embed "../examples/restart.txt"
 const middle_example: [u8] = embed "../examples/middle.txt"
 const split_example: [u8] = embed "../examples/split.txt"
@@ -47,6 +49,19 @@ fn total(arguments: Str, label: Str) -> Text {
 }
 
 // The examples.
+
+fn indented(text: Str) -> Text {
+  text.lines().map(line => if line.is_empty() { "\n" } else { "    {line}\n" }).join("")
+}
+
+test "README.md shows the first example, and all that it prints" with scenarios {
+  scenario = first_example.utf8_lossy()
+  expect readme.contains(":\n\n{indented(scenario)}\n")
+  with_tool(() => {
+    report = run_command("run -", input: scenario).stdout
+    expect readme.contains("It prints:\n\n{indented(report)}\n")
+  })
+}
 
 test "the examples save and waste what their comments say" with scenarios {
   with_tool(() => {
