@@ -23,13 +23,22 @@ pub type Audience =
 
 // An orphan that's held under this request offers itself to its parent's node. With failover on,
 // when the request describes its caller, it also goes to the other hosts of the parent's work.
-pub fn for_each_recipient(request: Request, catalog: Catalog, visit: fn(NodeName, Audience)) {
+// This visits each of those nodes once, if it's included.
+pub fn for_each_recipient(
+  request: Request,
+  catalog: Catalog,
+  is_included: fn(NodeName) -> Bool,
+  visit: fn(NodeName, Audience),
+) {
   home = request.link.parent.node
-  visit(home, :restarted_caller)
+  if is_included(home) { visit(home, :restarted_caller) }
 
   parent = request.caller else return
-  for host in Set.of(catalog[parent.work].hosts) {
-    if host != home { visit(host, :replacement(parent)) }
+  var visited = Set<Str>()
+  for host in catalog[parent.work].hosts {
+    if is_included(host) and host != home and visited.add(host) {
+      visit(host, :replacement(parent))
+    }
   }
 }
 

@@ -65,8 +65,7 @@ fn Call.send_offers(self, context: Context, edit out: Outbox, is_included: fn(No
   grace_end = @custody.grace_end else return
   Request { link, task, deadline, .. } = @custody.request
   stale_at = context.now + context.timing.heartbeat * 2
-  for_each_recipient(@custody.request, context.catalog, (to, audience) => {
-    if not is_included(to) { return }
+  for_each_recipient(@custody.request, context.catalog, is_included, (to, audience) => {
     out.send(to, :offer(Offer { orphan: @id, link, task, deadline, grace_end, stale_at, audience }))
   })
 }
